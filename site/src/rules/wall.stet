@@ -1,0 +1,75 @@
+// A wall as its builder describes it. Every measurement is in whole millimetres, along from the
+// wall's left end or up from the underside of its bottom plate.
+import json { Json }
+
+pub type Length = Int where 200 <= it <= 20_000, "Enter 200 to 20000 mm."
+pub type Height = Int where 300 <= it <= 6000, "Enter 300 to 6000 mm."
+pub type Position = Int where 0 <= it <= 20_000, "Enter 0 to 20000 mm."
+pub type Width = Int where 50 <= it <= 20_000, "Enter 50 to 20000 mm."
+pub type Rise = Int where 100 <= it <= 6000, "Enter 100 to 6000 mm."
+pub type Spacing = Int where 200 <= it <= 1200, "Enter 200 to 1200 mm."
+pub type Thickness = Int where 30 <= it <= 90, "Enter 30 to 90 mm."
+pub type Depth = Int where 50 <= it <= 300, "Enter 50 to 300 mm."
+pub type SheetWidth = Int where 300 <= it <= 6000, "Enter 300 to 6000 mm."
+pub type NoggingSpacing = Int where 400 <= it <= 6000, "Enter 400 to 6000 mm."
+pub type PlateLength = Int where 3000 <= it <= 20_000, "Enter 3000 to 20000 mm."
+
+// The engineer's sizes for one wall. Its studs and plates share a depth and a grade.
+pub data Sizes {
+  depth: Depth = 90,
+  stud: Thickness = 45,
+  plate: Thickness = 45,
+  grade: Text = "MGP10",
+  spacing: Spacing = 600,
+  nogging_spacing: NoggingSpacing = 1350,
+  has_double_top_plate: Bool = true,
+  longest_plate: PlateLength = 6000,
+}
+
+// A junction is where the end of another wall meets this one.
+pub type Shape = door(head: Rise) | window(head: Rise, height: Rise) | junction
+
+// Something that's placed in a wall. A door or a window is measured by its hole in the frame.
+pub data Fixture { name: Text, left: Position, width: Width, shape: Shape }
+
+pub data Wall {
+  name: Text,
+  length: Length,
+  height: Height,
+  sizes: Sizes = Sizes {},
+  sheet_width: SheetWidth = 1200,
+  sheet_start: Position = 0,
+  fixtures: List<Fixture> = [],
+}
+
+pub Wall is Json
+
+pub fn Fixture.right(self) -> Int { @left + @width }
+
+// The top of the bottom plate, where the studs stand.
+pub fn Wall.stud_bottom(self) -> Int { @sizes.plate }
+
+// The underside of the top plates, where the studs end.
+pub fn Wall.stud_top(self) -> Int {
+  @height - if @sizes.has_double_top_plate { 2 * @sizes.plate } else { @sizes.plate }
+}
+
+// Sheets are laid both ways from `sheet_start`, and are cut off at the wall's ends.
+pub fn Wall.is_sheet_join(self, x: Int) -> Bool {
+  0 < x < @length and (x - @sheet_start) % @sheet_width == 0
+}
+
+pub fn Wall.sheet_joins(self) -> List<Int> {
+  claim every x in 0..@length {
+    if @is_sheet_join(x) { result.has(x) }
+  }
+
+  claim every x in result { @is_sheet_join(x) }
+
+  var joins = List<Int>()
+  for x in 0..@length {
+    if @is_sheet_join(x) { joins.push(x) }
+  }
+
+  joins
+}

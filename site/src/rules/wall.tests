@@ -1,0 +1,14 @@
+const plain = Wall { name: "Plain", length: 3600, height: 2400 }
+
+test "sheets are laid both ways from where they start" {
+  expect plain.sheet_joins() == [1200, 2400]
+  expect Wall { ..plain, sheet_start: 1500 }.sheet_joins() == [300, 1500, 2700]
+  expect Wall { ..plain, sheet_start: 5000 }.sheet_joins() == [200, 1400, 2600]
+  expect Wall { ..plain, sheet_width: 4800 }.sheet_joins() == []
+}
+
+test "the studs stop under one top plate or two" {
+  expect plain.stud_top() == 2310
+  expect Wall { ..plain, sizes: Sizes { plate: 35, has_double_top_plate: false } }.stud_top()
+    == 2365
+}
