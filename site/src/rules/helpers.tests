@@ -1,0 +1,24 @@
+import ./lintels { Lintel }
+import ./wall { Fixture, Length, Position, Wall, Width }
+
+pub const two_lintels: List<Lintel> = [
+  Lintel { span: 1200, depth: 90, thickness: 45, grade: "LVL", jambs: 1 },
+  Lintel { span: 2400, depth: 190, thickness: 45, grade: "LVL", jambs: 2 },
+]
+
+// Its studs are 45 thick, at 600 centres, and run from 45 up to 2610.
+pub fn wall_with(take fixtures: List<Fixture>, length: Length = 3600) -> Wall {
+  Wall { name: "Test", length, height: 2700, fixtures }
+}
+
+pub fn window(left: Position, width: Width, name: Str = "W1") -> Fixture {
+  Fixture { name, left, width, shape: :window(2100, 1200) }
+}
+
+pub fn door(left: Position, width: Width) -> Fixture {
+  Fixture { name: "D1", left, width, shape: :door(2100) }
+}
+
+pub fn junction(left: Position) -> Fixture {
+  Fixture { name: "J1", left, width: 90, shape: :junction }
+}
