@@ -15,8 +15,9 @@ pub type Row {
   pub readonly stud: Thickness,
   pub readonly posts: List<Post>,
 }
-  // The wall starts and ends with a post.
+  // The wall starts and ends with a whole stud.
   claim @posts.size >= 2 and @posts[0].left == 0 and @posts[@posts.size - 1].right == @length
+  claim @posts[0].width() == @stud and @posts[@posts.size - 1].width() == @stud
   // The posts are in order, and none overlaps another.
   claim every i in 1..@posts.size { @posts[i - 1].right <= @posts[i].left }
   // A gap has a whole stud on each side, so a thin packer never does a stud's job.
@@ -74,7 +75,7 @@ fn Row.cover(edit self, x: Int, ideal_left: Int, purpose: Purpose) -> Post {
 pub fn Row.fill(edit self, spacing: Spacing) {
   claim @length == old @length and @stud == old @stud
   claim @is_spaced(spacing)
-  claim every post in old @posts { @posts.has(post) }
+  claim every x in 0..@length { if (old self).is_solid_at(x) { @is_solid_at(x) } }
 
   var next = 1
   while next < @posts.size {
