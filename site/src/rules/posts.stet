@@ -75,7 +75,9 @@ fn Row.cover(edit self, x: Int, ideal_left: Int, purpose: Purpose) -> Post {
 pub fn Row.fill(edit self, spacing: Spacing) {
   claim @length == old @length and @stud == old @stud
   claim @is_spaced(spacing)
-  claim every x in 0..@length { if (old self).is_solid_at(x) { @is_solid_at(x) } }
+  claim every x in 0..@length {
+    if (old self).is_solid_at(x) { @is_solid_at(x) }
+  }
 
   var next = 1
   while next < @posts.size {

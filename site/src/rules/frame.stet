@@ -1,0 +1,47 @@
+// Builds a wall's whole frame. The claims here are the page's main promises.
+import ./lintels { Lintel }
+import ./openings { Opening, fitted, opening_for }
+import ./posts { Row }
+import ./set_out { needs_backing, set_out }
+import ./timber { Timber }
+import ./uprights { is_timber_or_hole, lintel, studwork }
+import ./wall { Fixture, Wall }
+
+pub data Frame {
+  openings: List<Opening>,
+  junctions: List<Fixture>,
+  row: Row,
+  timbers: List<Timber>,
+}
+
+// Whether there's timber all the way up the line at `x`, from plate to plate, apart from in a hole.
+spec fn Frame.is_backed(self, wall: Wall, x: Int) -> Bool {
+  every y in wall.stud_bottom()..wall.stud_top() { is_timber_or_hole(@timbers, @openings, x, y) }
+}
+
+pub fn Frame.new(wall: Wall, lintels: [Lintel]) -> Frame {
+  // The posts are never further apart than the spacing, and each is really there at every height.
+  claim result.row.length == wall.length and result.row.stud == wall.sizes.stud
+  claim result.row.is_spaced(wall.sizes.spacing)
+  claim every x in 0..wall.length {
+    if result.row.is_solid_at(x) { result.is_backed(wall, x) }
+  }
+
+  // Every vertical sheet edge has timber behind it.
+  claim every x in 0..wall.length {
+    if needs_backing(wall, result.junctions, x) { result.is_backed(wall, x) }
+  }
+
+  // Each opening has a lintel, which has no size just when the opening is wider than every row.
+  claim every opening in result.openings { result.timbers.has(lintel(opening)) }
+  claim every opening in result.openings {
+    (lintel(opening).section is none) == lintels.all(row => row.span < opening.right - opening.left)
+  }
+
+  fixtures = fitted(wall, lintels)
+  openings = fixtures.filter_map(fixture => opening_for(wall, lintels, fixture))
+  junctions = fixtures.filter(fixture => fixture.shape is :junction)
+  row = set_out(wall, openings, junctions)
+  timbers = studwork(wall, openings, row.posts)
+  Frame { openings, junctions, row, timbers }
+}

@@ -1,0 +1,35 @@
+import ./helpers { door, junction, two_lintels, wall_with, window }
+import ./timber { Role }
+
+// Gives each piece's left, right, bottom and top.
+fn boxes(wall: Wall, role: Role) -> List<(Int, Int, Int, Int)> {
+  timbers = Frame(wall, two_lintels).timbers.filter(it => it.role == role)
+  timbers.map(it => (it.left, it.right, it.bottom, it.top))
+}
+
+test "a window is framed with kings, jambs, a lintel, a sill and short studs" {
+  wall = wall_with([window(700, 900)], length: 2400)
+  expect boxes(wall, :king) == [(610, 655, 45, 2610), (1645, 1690, 45, 2610)]
+  expect boxes(wall, :jamb) == [(655, 700, 45, 2100), (1600, 1645, 45, 2100)]
+  expect boxes(wall, :lintel) == [(655, 1645, 2100, 2190)]
+  expect boxes(wall, :sill) == [(700, 1600, 855, 900)]
+  expect boxes(wall, :sill_stud) == [(1178, 1223, 45, 855)]
+  expect boxes(wall, :jack)
+    == [(655, 700, 2190, 2610), (1178, 1223, 2190, 2610), (1600, 1645, 2190, 2610)]
+}
+
+test "a wide door has two jambs a side, and nothing under it" {
+  wall = wall_with([door(500, 1500)])
+  expect boxes(wall, :jamb).map(it => it.0) == [410, 455, 2000, 2045]
+  expect boxes(wall, :lintel) == [(410, 2090, 2100, 2290)]
+  expect boxes(wall, :sill) == [] and boxes(wall, :sill_stud) == []
+}
+
+test "a sliver between a jamb and the end stud is packed" {
+  expect boxes(wall_with([door(110, 900)]), :packer) == [(45, 65, 45, 2610)]
+}
+
+test "a wall is framed as if what doesn't fit weren't there" {
+  crowded = wall_with([door(500, 900), junction(800), window(3000, 900)])
+  expect Frame(crowded, two_lintels).timbers == Frame(wall_with([]), two_lintels).timbers
+}
