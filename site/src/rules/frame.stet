@@ -1,6 +1,8 @@
 // Builds a wall's whole frame. The claims here are the page's main promises.
 import ./lintels { Lintel }
+import ./noggings { noggings }
 import ./openings { Opening, fitted, opening_for }
+import ./plates { plates }
 import ./posts { Row }
 import ./set_out { needs_backing, set_out }
 import ./timber { Timber }
@@ -43,5 +45,7 @@ pub fn Frame.new(wall: Wall, lintels: [Lintel]) -> Frame {
   junctions = fixtures.filter(fixture => fixture.shape is :junction)
   row = set_out(wall, openings, junctions)
   timbers = studwork(wall, openings, row.posts)
+    + plates(wall, row)
+    + noggings(wall, row, openings, junctions)
   Frame { openings, junctions, row, timbers }
 }

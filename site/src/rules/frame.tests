@@ -33,3 +33,21 @@ test "a wall is framed as if what doesn't fit weren't there" {
   crowded = wall_with([door(500, 900), junction(800), window(3000, 900)])
   expect Frame(crowded, two_lintels).timbers == Frame(wall_with([]), two_lintels).timbers
 }
+
+test "noggings are staggered, and stay out of a doorway" {
+  wall = wall_with([door(1270, 900)], length: 2260)
+  expect boxes(wall, :nogging) == [(45, 590, 1282, 1327), (635, 1180, 1327, 1372)]
+}
+
+test "an adjoining wall has blocks to be nailed to" {
+  expect boxes(wall_with([junction(0)]), :block) == [(45, 90, 855, 900), (45, 90, 1710, 1755)]
+}
+
+test "long plates are joined on studs, and the top two are lapped" {
+  wall = wall_with([], length: 8400)
+  expect boxes(wall, :bottom_plate) == [(0, 6000, 0, 45), (6000, 8400, 0, 45)]
+  expect boxes(wall, :top_plate) == [
+    (0, 6000, 2610, 2655), (6000, 8400, 2610, 2655), (0, 4800, 2655, 2700),
+    (4800, 8400, 2655, 2700),
+  ]
+}

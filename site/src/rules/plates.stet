@@ -1,0 +1,55 @@
+// The top and bottom plates, which are joined on a stud if the wall is longer than the timber.
+import ./posts { Row }
+import ./timber { Role, Timber }
+import ./uprights { wall_section }
+import ./wall { Wall }
+
+// A join in the upper top plate is kept this far from any in the plate under it, if it can be.
+const lap = 1200
+
+pub fn plates(wall: Wall, row: Row) -> List<Timber> {
+  studs = row.posts.filter(post => post.width() == row.stud)
+  centres = studs.map(post => post.left + row.stud / 2)
+  joins = choose_joins(wall, centres, [])
+
+  var timbers =
+    plate(wall, :bottom_plate, 0, joins) + plate(wall, :top_plate, wall.stud_top(), joins)
+  if wall.sizes.has_double_top_plate {
+    upper_joins = choose_joins(wall, centres, joins)
+    timbers.append(plate(wall, :top_plate, wall.height - wall.sizes.plate, upper_joins))
+  }
+
+  timbers
+}
+
+// Makes each piece as long as it can be, without leaving a stub at the end.
+fn choose_joins(wall: Wall, centres: [Int], joins_below: [Int]) -> List<Int> {
+  var joins = List<Int>(), start = 0
+  while wall.length - start > wall.sizes.longest_plate {
+    furthest = min(start + wall.sizes.longest_plate, wall.length - lap)
+    in_reach = centres.filter(x => start < x <= furthest)
+    start =
+      in_reach.max_by(x => (lap_at(x, joins_below), x)) else panic("a plate always spans a bay")
+    joins.push(start)
+  }
+
+  joins
+}
+
+fn lap_at(x: Int, joins_below: [Int]) -> Int {
+  min(joins_below.map(join => (join - x).abs()).min() else lap, lap)
+}
+
+fn plate(wall: Wall, role: Role, bottom: Int, joins: [Int]) -> List<Timber> {
+  var ends: List<Int> = [0]
+  ends.extend(joins)
+  ends.push(wall.length)
+  List.filled_by(ends.size - 1, i => Timber {
+    role,
+    section: wall_section(wall, wall.sizes.plate),
+    left: ends[i],
+    right: ends[i + 1],
+    bottom,
+    top: bottom + wall.sizes.plate,
+  })
+}
