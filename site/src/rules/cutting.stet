@@ -1,0 +1,44 @@
+// The cutting list, which gathers identical timbers into lines.
+import ./timber { Role, Section, Timber }
+
+pub data Cut { role: Role, section: Section?, length: Int }
+pub data Line { cut: Cut, quantity: Int }
+
+pub fn cut_of(timber: Timber) -> Cut {
+  Cut { role: timber.role, section: timber.section, length: timber.length() }
+}
+
+pub fn cutting_list(timbers: [Timber]) -> List<Line> {
+  // Every timber has a line, and only one.
+  claim every timber in timbers { result.any(line => line.cut == cut_of(timber)) }
+  claim every i in 0..result.size {
+    every j in 0..i { result[i].cut != result[j].cut }
+  }
+
+  // A line counts just its own timbers, so nothing is cut twice or cut for no reason.
+  claim every line in result { line.quantity == timbers.count(it => cut_of(it) == line.cut) }
+  claim every line in result { line.quantity > 0 }
+  claim result.sum(line => line.quantity) == timbers.size
+
+  var quantities = Map<Cut, Int>()
+  for timber in timbers { quantities.get_or_insert(cut_of(timber), 0) += 1 }
+
+  var lines = List<Line>()
+  for cut, quantity in quantities { lines.push(Line { cut, quantity }) }
+
+  lines.sort_by(line => (Int(line.cut.role), -line.cut.length))
+  lines
+}
+
+// The millimetres of each size that the lines add up to. A packer is ripped from an offcut or a
+// spare stud, so it isn't a size to buy.
+pub fn totals(lines: [Line]) -> Map<Section, Int> {
+  var lengths = Map<Section, Int>()
+  for line in lines {
+    if line.cut.role != :packer and line.cut.section is some(section) {
+      lengths.get_or_insert(section, 0) += line.cut.length * line.quantity
+    }
+  }
+
+  lengths
+}
