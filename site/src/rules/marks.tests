@@ -1,0 +1,14 @@
+import ./frame { Frame }
+import ./helpers { door, two_lintels, wall_with }
+
+test "each plate is marked for just the uprights that reach it" {
+  wall = wall_with([door(700, 900)], length: 1800)
+  timbers = Frame(wall, two_lintels).timbers
+  top = marks(wall, timbers, :top).map(mark => "{mark.at}{mark.role.letter}")
+  bottom = marks(wall, timbers, :bottom).map(mark => "{mark.at}{mark.role.letter}")
+  expect top.join(" ") == "0X 305X 610K 655S 1178S 1600S 1645K 1755X"
+  expect bottom.join(" ") == "0X 305X 610K 655J 1600J 1645K 1755X"
+}
+
+expect spread([0, 10, 20, 500], 40, 1000) == [0, 40, 80, 500]
+expect spread([900, 990, 1000], 40, 1000) == [900, 960, 1000]
