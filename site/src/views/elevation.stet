@@ -1,0 +1,171 @@
+// The drawing of a wall. Its units are millimetres, and since SVG's y runs down, a height is drawn
+// at its negative.
+import ../rules/cutting { Cut, Line, cut_of }
+import ../rules/frame { Frame }
+import ../rules/openings { Opening }
+import ../rules/timber { Timber }
+import ../rules/wall { Wall }
+
+// The part of the plane that's shown. `em` is the size of its text.
+pub data Paper { left: Int, top: Int, width: Int, height: Int, em: Int }
+
+// A short wall gets wide margins, so that it isn't drawn taller than the screen.
+pub fn Paper.new(wall: Wall) -> Paper {
+  span = max(wall.length, wall.height * 22 / 10)
+  em = span / 72
+  Paper {
+    left: (wall.length - span) / 2 - 4 * em,
+    top: -wall.height - 4 * em,
+    width: span + 7 * em,
+    height: wall.height + 10 * em,
+    em,
+  }
+}
+
+pub view Drawing(
+  wall: Wall,
+  frame: Frame,
+  lines: [Line],
+  shows_sheets: Bool,
+  shows_numbers: Bool,
+  lit: Cut? = none,
+) {
+  live em = Paper(wall).em
+
+  <g class="drawing" font-size={@em}>
+    for i, junction in frame.junctions key i {
+      <rect
+        class="adjoining"
+        x={junction.left}
+        y={-wall.height - @em}
+        width={junction.width}
+        height={wall.height + @em}
+      />
+      <text class="name" x={junction.left + junction.width / 2} y={-wall.height - @em * 2}>
+        {junction.name}
+      </text>
+    }
+    for i, opening in frame.openings key i { <Hole opening={opening} em={@em}/> }
+    for i, timber in frame.timbers key i { <Piece timber={timber} is_lit={lit == cut_of(timber)}/> }
+    if shows_sheets {
+      for x in wall.sheet_joins() {
+        <line class="sheet-join" x1={x} x2={x} y1={-wall.height - @em} y2={@em / 2}/>
+      }
+    }
+    for i, opening in frame.openings key i { <LintelLabel opening={opening} em={@em}/> }
+    if shows_numbers {
+      <Numbers timbers={frame.timbers} lines={lines} em={@em}/>
+    }
+    <Dimensions wall={wall} openings={frame.openings} em={@em}/>
+  </g>
+}
+
+view Piece(timber: Timber, is_lit: Bool) {
+  live size = timber.section?.text() else "no size"
+
+  <rect
+    class="timber {timber.role.name}"
+    class.unsized={timber.section is none}
+    class.lit={is_lit}
+    x={timber.left}
+    y={-timber.top}
+    width={timber.right - timber.left}
+    height={timber.top - timber.bottom}
+  >
+    <title>"{timber.role.label}, {@size}, {timber.length()} long"</title>
+  </rect>
+}
+
+view Hole(opening: Opening, em: Int) {
+  live width = opening.right - opening.left
+  live height = opening.head - opening.sill
+  live x = opening.left + @width / 2
+  live y = -opening.head + @height / 2
+
+  <rect
+    class="hole"
+    class.glazed={opening.is_window}
+    x={opening.left}
+    y={-opening.head}
+    width={@width}
+    height={@height}
+  />
+  <text class="name" x={@x} y={@y - em * 3 / 4}>{opening.name}</text>
+  if @width > 7 * em {
+    <text x={@x} y={@y + em * 3 / 4}>"{@height}h × {@width}w"</text>
+  }
+}
+
+view LintelLabel(opening: Opening, em: Int) {
+  live label = opening.lintel.map(it => "{it.depth} × {it.thickness} {it.grade}")
+    else "NO SIZE: ask your engineer"
+  live depth = opening.lintel_top - opening.head
+
+  <text
+    class="lintel-label"
+    class.unsized={opening.lintel is none}
+    font-size={min(min(em, @depth * 3 / 4), (opening.right - opening.left) / 10)}
+    x={(opening.left + opening.right) / 2}
+    y={-opening.head - @depth / 2}
+  >
+    {@label}
+  </text>
+}
+
+// Tags each timber with its line in the cutting list.
+view Numbers(timbers: [Timber], lines: [Line], em: Int) {
+  for i, timber in timbers key i {
+    index = lines.find_where(line => line.cut == cut_of(timber)) else continue
+    (x, y) = tag_place(timber)
+    <g class="tag" font-size={em * 3 / 4}>
+      <circle cx={x} cy={-y} r={em * 3 / 5}/>
+      <text x={x} y={-y}>"{index + 1}"</text>
+    </g>
+  }
+}
+
+// Tags go at different places along their timbers, so that those on neighbours don't collide.
+fn tag_place(timber: Timber) -> (Int, Int) {
+  (width, height) = (timber.right - timber.left, timber.top - timber.bottom)
+  (x, y) = (timber.left + width / 2, timber.bottom + height / 2)
+  match timber.role {
+    :lintel => (timber.left + width / 10, y)
+    :top_plate => (timber.left + width * (6 + timber.bottom / height % 2) / 14, y)
+    :jack => (x, timber.bottom + height * (1 + timber.left / width % 2) / 3)
+    _ if timber.role.is_upright => (x, timber.bottom + height * (14 + timber.left / width % 3) / 19)
+    else => (x, y)
+  }
+}
+
+view Dimensions(wall: Wall, openings: [Opening], em: Int) {
+  live stops = chain_stops(wall, openings)
+
+  if not openings.is_empty() {
+    for i in 1..@stops.size {
+      <Dimension from={@stops[i - 1]} to={@stops[i]} y={em * 5 / 2} em={em}/>
+    }
+  }
+  <Dimension from={0} to={wall.length} y={em * 5} em={em}/>
+  <g transform="rotate(-90)"><Dimension from={0} to={wall.height} y={-2 * em} em={em}/></g>
+}
+
+fn chain_stops(wall: Wall, openings: [Opening]) -> List<Int> {
+  var stops: List<Int> = [0, wall.length]
+  for opening in openings { stops.extend([Int(opening.left), opening.right]) }
+
+  stops.sorted()
+}
+
+view Dimension(from: Int, to: Int, y: Int, em: Int) {
+  live tick = em / 3
+
+  <g class="dimension">
+    <line x1={from} x2={to} y1={y} y2={y}/>
+    for i, x in [from, to] key i {
+      <line x1={x - @tick} x2={x + @tick} y1={y + @tick} y2={y - @tick}/>
+    }
+    if to - from > 2 * em {
+      <text x={(from + to) / 2} y={y - em * 3 / 4}>"{to - from}"</text>
+    }
+  </g>
+}
