@@ -20,11 +20,27 @@ pub fn cutting_list(timbers: [Timber]) -> List<Line> {
   claim every line in result { line.quantity > 0 }
   claim result.sum(line => line.quantity) == timbers.size
 
-  var quantities = Map<Cut, Int>()
-  for timber in timbers { quantities.get_or_insert(cut_of(timber), 0) += 1 }
-
   var lines = List<Line>()
-  for cut, quantity in quantities { lines.push(Line { cut, quantity }) }
+  for at, timber in timbers {
+    invariant every done in timbers[..at] { lines.any(line => line.cut == cut_of(done)) }
+    invariant every i in 0..lines.size {
+      every j in 0..i { lines[i].cut != lines[j].cut }
+    }
+
+    invariant every line in lines {
+      line.quantity == timbers[..at].count(it => cut_of(it) == line.cut)
+    }
+
+    invariant lines.sum(line => line.quantity) == at
+
+    cut = cut_of(timber)
+    if lines.find_where(line => line.cut == cut) is some(index) {
+      lines[index].quantity += 1
+    } else {
+      prove timbers[..at].count(it => cut_of(it) == cut) == 0
+      lines.push(Line { cut, quantity: 1 })
+    }
+  }
 
   lines.sort_by(line => (Int(line.cut.role), -line.cut.length))
   lines
