@@ -1,18 +1,66 @@
+import icons { Icon }
+import widgets/shortcuts { Command }
+import widgets/toasts
+import widgets/tooltips
+import ./editing
 import ./state
-import ./views/elevation { Drawing, Paper }
+import ./views/workbench { Workbench }
+
+type Shortcut = undo | redo | remove | deselect
+
+var listener = shortcuts.Listener()
+
+live commands = [
+  Command { id: Shortcut.undo, label: "Undo", keys: "mod+z" },
+  Command { id: Shortcut.redo, label: "Redo", keys: "mod+shift+z" },
+  Command { id: Shortcut.remove, label: "Remove", keys: "delete" },
+  Command { id: Shortcut.remove, label: "Remove", keys: "backspace" },
+  Command { id: Shortcut.deselect, label: "Deselect", keys: "escape" },
+]
+
+fn run(shortcut: Shortcut) {
+  match shortcut {
+    :undo => state.go_back()
+    :redo => state.go_forward()
+    :remove => editing.remove_fixture()
+    :deselect => state.select(none)
+  }
+}
 
 view Page() {
-  live paper = Paper(state.shown_wall)
+  <div
+    class="app"
+    on.keydown={if @listener.press(event, @commands) is some(shortcut) { run(shortcut) }}
+  >
+    <TopBar/>
+    <main><Workbench/></main>
+    <toasts.ToastList/>
+    <tooltips.Tooltips/>
+  </div>
+}
 
-  <main>
-    <svg class="board" viewBox="{@paper.left} {@paper.top} {@paper.width} {@paper.height}">
-      <Drawing
-        wall={state.shown_wall}
-        frame={state.shown_frame}
-        lines={state.lines}
-        shows_sheets={true}
-        shows_numbers={true}
-      />
-    </svg>
-  </main>
+view TopBar() {
+  <header class="top-bar">
+    <h1><Icon name={icons.fence}/>"Stud Wall Framer"</h1>
+    <div class="row actions">
+      <button
+        class="ghost icon"
+        aria-label="Undo"
+        data-tip="Undo"
+        disabled={not state.can_undo}
+        on.click={state.go_back()}
+      >
+        <Icon name={icons.undo_2}/>
+      </button>
+      <button
+        class="ghost icon"
+        aria-label="Redo"
+        data-tip="Redo"
+        disabled={not state.can_redo}
+        on.click={state.go_forward()}
+      >
+        <Icon name={icons.redo_2}/>
+      </button>
+    </div>
+  </header>
 }

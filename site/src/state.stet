@@ -1,12 +1,110 @@
 // The job, which is saved in the browser, and the part of it that's being worked on.
 import storage
+import extra/undo
 import ./rules/cutting { cutting_list }
 import ./rules/frame { Frame }
-import ./rules/job { example_job }
+import ./rules/job { Job, example_job }
+import ./rules/wall { Fixture, Wall }
 
-live store = storage.slot("job", example_job())
+// Undo goes back to the wall that was changed, so that the builder sees what it did.
+data Snapshot { job: Job, wall_index: Int, selected: Int? }
+
+live store = storage.slot("job", example_job(), on.outside_change: forget_own_work())
+
+var history = undo.History<Snapshot>.new(max_steps: 200)
+var chosen_wall = 0
+
+// The selected fixture's place in its wall's list.
+pub var selected: Int? = none
+
+// The selected fixture as it is partway through a drag. It's shown, but not saved until it's
+// dropped.
+pub var preview: Fixture? = none
+
+// The pointer that's holding the selected fixture.
+pub var holder: Int? = none
 
 pub live current_job = @store.value
-pub live shown_wall = @current_job.walls[0]
+pub live is_unreadable = @store.is_unreadable
+pub live can_undo = @history.can_undo()
+pub live can_redo = @history.can_redo()
+
+// The chosen wall may have been removed.
+pub live wall_index = min(@chosen_wall, @current_job.walls.size - 1)
+pub live shown_wall = with_preview(@current_job.walls[@wall_index], @selected, @preview)
 pub live shown_frame = Frame(@shown_wall, @current_job.lintels)
 pub live lines = cutting_list(@shown_frame.timbers)
+
+fn with_preview(take wall: Wall, index: Int?, held: Fixture?) -> Wall {
+  if index is some(at) and at < wall.fixtures.size and held is some(fixture) {
+    wall.fixtures[at] = fixture
+  }
+
+  wall
+}
+
+pub fn choose_wall(index: Int) {
+  select(none)
+  @chosen_wall = index
+}
+
+pub fn select(index: Int?) {
+  let_go()
+  @selected = index
+}
+
+pub fn hold(index: Int, pointer: Int) {
+  select(index)
+  @holder = pointer
+}
+
+pub fn show_preview(fixture: Fixture) { @preview = fixture }
+
+// Ends a drag without keeping it.
+pub fn let_go() { (@holder, @preview) = (none, none) }
+
+// Every edit comes through here, and is one step to undo.
+pub fn change_job(change: fn(edit Job)) {
+  let_go()
+  var changed = copy @current_job
+  change(edit changed)
+  if changed == @current_job { return }
+  @history.record(snapshot())
+  @store.set(changed)
+}
+
+pub fn change_wall(change: fn(edit Wall)) {
+  index = @wall_index
+  change_job(it => change(edit it.walls[index]))
+}
+
+pub fn change_fixture(change: fn(edit Fixture)) {
+  index = @selected else return
+  change_wall(it => change(edit it.fixtures[index]))
+}
+
+pub fn go_back() {
+  var now = snapshot()
+  if @history.undo(edit now) { restore(now) }
+}
+
+pub fn go_forward() {
+  var now = snapshot()
+  if @history.redo(edit now) { restore(now) }
+}
+
+fn snapshot() -> Snapshot {
+  Snapshot { job: @current_job, wall_index: @wall_index, selected: @selected }
+}
+
+fn restore(earlier: Snapshot) {
+  @store.set(earlier.job)
+  choose_wall(earlier.wall_index)
+  select(earlier.selected)
+}
+
+// Another tab has changed the job, so an undo or a drop here would erase its work.
+fn forget_own_work() {
+  @history.clear()
+  select(none)
+}

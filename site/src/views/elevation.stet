@@ -129,7 +129,7 @@ fn tag_place(timber: Timber) -> (Int, Int) {
   (width, height) = (timber.right - timber.left, timber.top - timber.bottom)
   (x, y) = (timber.left + width / 2, timber.bottom + height / 2)
   match timber.role {
-    :lintel => (timber.left + width / 10, y)
+    :lintel | :sill => (timber.left + width / 10, y)
     :top_plate => (timber.left + width * (6 + timber.bottom / height % 2) / 14, y)
     :jack => (x, timber.bottom + height * (1 + timber.left / width % 2) / 3)
     _ if timber.role.is_upright => (x, timber.bottom + height * (14 + timber.left / width % 3) / 19)

@@ -1,0 +1,17 @@
+.top-bar {
+  display: flex;
+  flex-wrap: wrap;
+  align-items: center;
+  gap: 0.5rem 1.25rem;
+  padding: 0.6rem var(--gutter);
+  border-top: 5px solid var(--framing);
+  border-bottom: 1px solid var(--border);
+}
+h1 { display: flex; align-items: center; gap: 0.5rem; margin: 0; font-size: 1.15rem; }
+h1 :global(svg) { color: var(--beam); }
+.actions { --gap: 0.35rem; margin-inline-start: auto; }
+
+.app { --gutter: clamp(0.75rem, 2vw, 1.5rem); }
+main { max-width: 100rem; margin-inline: auto; padding: 0.5rem var(--gutter) 3rem; }
+
+@media print { .actions { display: none; } }

@@ -1,0 +1,169 @@
+// The drawing that's worked on: the wall, with a handle over each fixture.
+import page
+import extra/zoomable { Zoomable }
+import ../editing
+import ../rules/cutting { Cut }
+import ../rules/openings { misfit }
+import ../rules/placing { Grip, dragged, kind_of }
+import ../rules/wall { Fixture }
+import ../state
+import ./elevation { Drawing, Paper }
+
+// A press that moves fewer pixels than this is a click, and only selects.
+const click_slack = 4.0
+
+// Where a drag began, in pixels, and how many millimetres a pixel was.
+data Press { grip: Grip, x: F64, y: F64, scale: F64 }
+
+var press = Press { grip: :whole, x: 0.0, y: 0.0, scale: 1.0 }
+
+live paper = Paper(state.shown_wall)
+
+pub view Board(shows_sheets: Bool, shows_numbers: Bool, lit: Cut? = none) {
+  <Zoomable label="Elevation" key={state.wall_index}>
+    <svg
+      id="board"
+      viewBox="{@paper.left} {@paper.top} {@paper.width} {@paper.height}"
+      role="group"
+      aria-label="Wall frame"
+      on.pointerdown={state.select(none)}
+    >
+      <Drawing
+        wall={state.shown_wall}
+        frame={state.shown_frame}
+        lines={state.lines}
+        shows_sheets={shows_sheets}
+        shows_numbers={shows_numbers}
+        lit={lit}
+      />
+      // Junctions go on top, so that one that has ended up in an opening can be dragged out again.
+      for is_junction in [false, true] {
+        for index, fixture in state.shown_wall.fixtures key index {
+          if (fixture.shape is :junction) == is_junction {
+            <Handle index={index} fixture={fixture}/>
+          }
+        }
+      }
+    </svg>
+  </Zoomable>
+}
+
+// The bottom and the top of a fixture. A junction reaches up to its name.
+fn extent(fixture: Fixture) -> (Int, Int) {
+  match fixture.shape {
+    :door(head) => (0, head)
+    :window(head, height) => (head - height, head)
+    :junction => (0, state.shown_wall.height + 3 * @paper.em)
+  }
+}
+
+view Handle(index: Int, fixture: Fixture) {
+  live kind = kind_of(fixture.shape)
+  live bottom = extent(fixture).0
+  live top = extent(fixture).1
+  live x = fixture.left + fixture.width / 2
+  live y = (@bottom + @top) / 2
+  live width = max(fixture.width, 2 * @paper.em)
+  live is_misfit = index < state.shown_wall.fixtures.size
+    and misfit(state.shown_wall, state.current_job.lintels, index) is not none
+
+  <g
+    class="handle"
+    class.misfit={@is_misfit}
+    class.selected={state.selected == index}
+    tabindex="0"
+    role="button"
+    aria-label="{@kind.label} {fixture.name}"
+    on.focus={if state.selected != index { state.select(index) }}
+    on.keydown={nudge_by_key(index, event)}
+    on.pointerdown={grab(index, :whole, event)}
+    on.pointermove={follow(index, event)}
+    on.pointerup={drop(event)}
+    on.pointercancel={state.let_go()}
+  >
+    <rect x={@x - @width / 2} y={-@top} width={@width} height={@top - @bottom}/>
+    if @is_misfit {
+      <text x={@x} y={-@y} font-size={@paper.em}>"{fixture.name} doesn't fit"</text>
+    }
+    if state.selected == index and @kind != :junction {
+      <Knob index={index} grip={:left_side} x={fixture.left} y={@y}/>
+      <Knob index={index} grip={:right_side} x={fixture.right()} y={@y}/>
+      <Knob index={index} grip={:head} x={@x} y={@top}/>
+      if @kind == :window {
+        <Knob index={index} grip={:sill} x={@x} y={@bottom}/>
+      }
+    }
+  </g>
+}
+
+// The empty handler makes the knob follow the pointer. Its moves bubble up to the handle.
+view Knob(index: Int, grip: Grip, x: Int, y: Int) {
+  <circle
+    class="knob knob-{grip.name}"
+    cx={x}
+    cy={-y}
+    r={@paper.em * 3 / 5}
+    on.pointerdown={grab(index, grip, event)}
+    on.pointermove={}
+  />
+}
+
+fn grab(index: Int, grip: Grip, event: PointerEvent) {
+  // The frame around the drawing would otherwise take this as the start of a pan.
+  event.stop_propagation()
+  if event.button != 0 { return }
+  box = page.rect("#board") else return
+  @press = Press {
+    grip,
+    x: event.client_x,
+    y: event.client_y,
+    scale: F64(@paper.width) / box.width,
+  }
+
+  state.hold(index, event.id)
+}
+
+fn follow(index: Int, event: PointerEvent) {
+  if state.holder != event.id { return }
+  (dx, dy) = (event.client_x - @press.x, @press.y - event.client_y)
+  if state.preview is none and dx.abs() + dy.abs() < click_slack { return }
+
+  saved = state.current_job
+  state.show_preview(
+    dragged(
+      saved.walls[state.wall_index],
+      saved.lintels,
+      index,
+      @press.grip,
+      millimetres(dx),
+      millimetres(dy),
+    )
+  )
+}
+
+fn millimetres(pixels: F64) -> Int {
+  (pixels * @press.scale).round().to_int_clamped(-20_000, 20_000)
+}
+
+fn drop(event: PointerEvent) {
+  if state.holder != event.id { return }
+  dropped = copy state.preview
+  state.let_go()
+  if dropped is some(after) { state.change_fixture(fixture => fixture = after) }
+}
+
+fn nudge_by_key(index: Int, event: KeyEvent) {
+  step = if event.shift { 100 } else { 10 }
+  (dx, dy) = match event.key {
+    "ArrowLeft" => (-step, 0)
+    "ArrowRight" => (step, 0)
+    "ArrowUp" => (0, step)
+    "ArrowDown" => (0, -step)
+    else => return
+  }
+
+  event.prevent_default()
+  event.stop_propagation()
+  state.select(index)
+  editing.nudge(dx, dy)
+}

@@ -1,0 +1,6 @@
+.bench { background: var(--paper); border: 1px solid var(--border); border-radius: 10px; overflow: hidden; }
+.bench :global(.zoomable-frame) { background: none; border: 0; border-radius: 0; }
+.bench :global(.zoomable-buttons) { inset: 0.35rem 0.5rem auto auto; }
+.tools { --gap: 0.5rem 0.75rem; padding: 0.6rem 0.9rem; background: var(--card); border-bottom: 1px solid var(--border); }
+
+@media print { .tools { display: none; } }
