@@ -13,5 +13,15 @@ h1 :global(svg) { color: var(--beam); }
 
 .app { --gutter: clamp(0.75rem, 2vw, 1.5rem); }
 main { max-width: 100rem; margin-inline: auto; padding: 0.5rem var(--gutter) 3rem; }
+.workspace {
+  display: grid;
+  grid-template: "bench fields" auto "lists fields" 1fr / minmax(0, 1fr) 20rem;
+  gap: 1rem;
+  align-items: start;
+}
+
+@media (width < 60rem) {
+  .workspace { grid-template: "bench" "fields" "lists" / minmax(0, 1fr); }
+}
 
 @media print { .actions { display: none; } }

@@ -4,6 +4,7 @@ import widgets/toasts
 import widgets/tooltips
 import ./editing
 import ./state
+import ./views/inspector { Inspector }
 import ./views/workbench { Workbench }
 
 type Shortcut = undo | redo | remove | deselect
@@ -33,7 +34,12 @@ view Page() {
     on.keydown={if @listener.press(event, @commands) is some(shortcut) { run(shortcut) }}
   >
     <TopBar/>
-    <main><Workbench/></main>
+    <main>
+      <div class="workspace">
+        <Workbench/>
+        <Inspector/>
+      </div>
+    </main>
     <toasts.ToastList/>
     <tooltips.Tooltips/>
   </div>

@@ -1,4 +1,5 @@
 import test_tabs { css, open_tab }
+import ./steps { chain, enter }
 
 with test_tabs
 
@@ -9,4 +10,67 @@ test "the first wall is drawn with its lintels, sheet joins and dimensions" {
   expect tab.count(css(".sheet-join")) == 4
   expect tab.count(css(`.lintel[x="690"][y="-2290"][width="1690"][height="190"]`)) == 1
   expect tab.count(css(`.sill[x="780"][y="-900"][width="1510"][height="45"]`)) == 1
+}
+
+test "each of a wall's fields changes its own part of the drawing" {
+  tab = open_tab("/")
+  for (field, text) in [
+    ("Length", "5400"), ("Frame height", "2440"), ("Sheet width", "1350"),
+    ("Sheets start at", "300"), ("Stud thickness", "35"), ("Plate thickness", "40"),
+    ("Longest plate", "3000"),
+  ] {
+    enter(tab, field, text)
+  }
+
+  tab.click("Two top plates")
+  expect chain(tab) == "780 1510 1550 890 670 5400 2440"
+  expect tab.count(css(`.sheet-join[x1="3000"]`)) == 1
+  expect tab.count(css(`.stud[x="2983"][y="-2400"][width="35"][height="2360"]`)) == 1
+  expect tab.count(css(`#board .top_plate`)) == 2
+  expect tab.count(css(`#board .nogging`)) > 0
+  enter(tab, "Nogging spacing", "2400")
+  expect tab.count(css(`#board .nogging`)) == 0
+}
+
+test "a window is added, measured and removed" {
+  tab = open_tab("/")
+  tab.click("Add window")
+  for (field, text) in [
+    ("From left end", "5000"), ("Opening width", "700"), ("Head height", "2000"),
+    ("Opening height", "500"),
+  ] {
+    enter(tab, field, text)
+  }
+
+  expect tab.count(css(`.hole[x="5000"][y="-2000"][width="700"][height="500"]`)) == 1
+  tab.click("Remove W2")
+  expect tab.count(css(".hole")) == 2
+}
+
+test "a wall with no room for a door says so" {
+  tab = open_tab("/")
+  enter(tab, "Length", "600")
+  tab.click("Add door")
+  expect tab.has_text(css(".toast"), "no room")
+}
+
+test "an entry that makes no sense is turned down" {
+  tab = open_tab("/")
+  tab.type("Length", "6")
+  tab.focus("Wall name")
+  expect tab.is_visible("Length wasn't changed. Enter 200 to 20000 mm.")
+  enter(tab, "Length", "5.4")
+  expect tab.is_visible("Length wasn't changed. Enter a whole number.")
+  enter(tab, "Wall name", " ")
+  expect tab.value("Length") == "6000" and tab.value("Wall name") == "North"
+  expect tab.is_disabled("Undo")
+}
+
+test "an entry that's left unfinished goes to the fixture that it was typed for" {
+  tab = open_tab("/")
+  tab.click("Window W1")
+  tab.type("Opening width", "1000")
+  tab.click("Door D1")
+  expect chain(tab) == "780 1000 2060 890 1270 6000 2700"
+  expect tab.value("Opening width") == "890"
 }

@@ -1,9 +1,7 @@
 import test_tabs { BrowserTab, css, open_tab }
+import ./steps { chain }
 
 with test_tabs
-
-// The distances along the bottom of the drawing, which begin with W1's place and its width.
-fn chain(tab: BrowserTab) -> Text { tab.texts(css("#board .dimension text")).join(" ") }
 
 const untouched = "780 1510 1550 890 1270 6000 2700"
 

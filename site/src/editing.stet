@@ -29,3 +29,7 @@ pub fn nudge(dx: Int, dy: Int) {
     moved(state.shown_wall, state.current_job.lintels, state.shown_wall.fixtures[index], dx, dy)
   state.change_fixture(fixture => fixture = after)
 }
+
+pub fn rename_wall(name: Str) {
+  if not name.is_blank() { state.change_wall(wall => wall.name = name.trim()) }
+}
