@@ -74,3 +74,33 @@ test "an entry that's left unfinished goes to the fixture that it was typed for"
   expect chain(tab) == "780 1000 2060 890 1270 6000 2700"
   expect tab.value("Opening width") == "890"
 }
+
+test "the figures are those of the wall that's drawn" {
+  tab = open_tab("/")
+  expect tab.texts(css(".figures dd")) == ["590 of 600 allowed", "4 of 4", "2 of 2", "46"]
+  enter(tab, "Stud spacing", "450")
+  expect tab.texts(css(".figures dd"))[0] == "443 of 450 allowed"
+}
+
+test "an opening is flagged as soon as it's wider than the table" {
+  tab = open_tab("/")
+  tab.click("Window W1")
+  enter(tab, "Opening width", "2100")
+  expect tab.count(css(".warnings p")) == 0
+  enter(tab, "Opening width", "2101")
+  expect tab.has_text(
+    css(".warnings"),
+    "W1 is 2101 wide, which is more than your lintel table covers.",
+  )
+  expect tab.texts(css(".figures dd"))[2] == "1 of 2"
+}
+
+test "what no longer fits is flagged, and comes back when there's room" {
+  tab = open_tab("/")
+  enter(tab, "Frame height", "2300")
+  expect tab.texts(css(".warnings p"))
+    == ["W1 isn't framed, because there's no room for its lintel under the top plate."]
+  expect tab.is_visible("W1 doesn't fit") and tab.count(css(".hole")) == 1
+  enter(tab, "Frame height", "2400")
+  expect tab.count(css(".warnings p")) == 0 and tab.count(css(".hole")) == 2
+}

@@ -1,7 +1,9 @@
-// The board, with the tools that go above it.
+// The board, with the tools above it and the checks below.
 import icons { Icon }
 import ../editing
+import ../state
 import ./board { Board }
+import ./checks { Figures, Warnings }
 
 var shows_sheets = true
 var shows_numbers = false
@@ -26,5 +28,7 @@ pub view Workbench() {
       </label>
     </div>
     <Board shows_sheets={@shows_sheets} shows_numbers={@shows_numbers}/>
+    <Warnings wall={state.shown_wall} lintels={state.current_job.lintels}/>
+    <Figures wall={state.shown_wall} frame={state.shown_frame}/>
   </section>
 }

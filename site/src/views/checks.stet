@@ -1,0 +1,34 @@
+// The figures and warnings that go with a drawing.
+import icons { Icon }
+import ../rules/frame { Frame }
+import ../rules/lintels { Lintel }
+import ../rules/wall { Wall }
+import ../rules/warnings { warnings }
+
+pub view Figures(wall: Wall, frame: Frame) {
+  live joins = wall.sheet_joins()
+  live backed = @joins.count(x => frame.row.is_solid_at(x))
+  live sized = frame.openings.count(opening => opening.lintel is not none)
+
+  <dl class="figures">
+    <div>
+      <dt>"Widest stud centres"</dt>
+      <dd>"{frame.row.widest_centres()} " <small>"of {wall.sizes.spacing} allowed"</small></dd>
+    </div>
+    <div>
+      <dt>"Sheet joins on timber"</dt><dd>"{@backed} " <small>"of {@joins.size}"</small></dd>
+    </div>
+    <div class.short={@sized < frame.openings.size}>
+      <dt>"Lintels with a size"</dt><dd>"{@sized} " <small>"of {frame.openings.size}"</small></dd>
+    </div>
+    <div><dt>"Pieces to cut"</dt><dd>"{frame.timbers.size}"</dd></div>
+  </dl>
+}
+
+pub view Warnings(wall: Wall, lintels: [Lintel]) {
+  <div class="warnings" role="status">
+    for i, warning in warnings(wall, lintels) key i {
+      <p><Icon name={icons.triangle_alert}/>{warning.text()}</p>
+    }
+  </div>
+}
