@@ -5,6 +5,7 @@ import widgets/tooltips
 import ./editing
 import ./state
 import ./views/inspector { Inspector }
+import ./views/lists { Lists }
 import ./views/workbench { Workbench }
 
 type Shortcut = undo | redo | remove | deselect
@@ -38,6 +39,7 @@ view Page() {
       <div class="workspace">
         <Workbench/>
         <Inspector/>
+        <Lists/>
       </div>
     </main>
     <toasts.ToastList/>

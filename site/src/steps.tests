@@ -8,3 +8,9 @@ pub fn enter(tab: BrowserTab, field: Str, text: Str) {
 
 // The drawing's dimensions: the distances between openings, then the wall's length and height.
 pub fn chain(tab: BrowserTab) -> Text { tab.texts(css("#board .dimension text")).join(" ") }
+
+// Each row of the cutting lists that `selector` finds, with a bar between its cells.
+pub fn rows(tab: BrowserTab, selector: Str = ".lists") -> List<Text> {
+  cells = tab.texts(css("{selector} .cutting tbody tr > *"))
+  List.filled_by(cells.size / 5, row => cells[5 * row..5 * row + 5].join("|"))
+}

@@ -4,6 +4,10 @@ import ./timber { Role, Section, Timber }
 pub data Cut { role: Role, section: Section?, length: Int }
 pub data Line { cut: Cut, quantity: Int }
 
+pub const no_size = "NO SIZE"
+
+pub fn Cut.size_text(self) -> Text { @section?.text() else no_size }
+
 pub fn cut_of(timber: Timber) -> Cut {
   Cut { role: timber.role, section: timber.section, length: timber.length() }
 }

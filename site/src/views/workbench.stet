@@ -1,12 +1,18 @@
 // The board, with the tools above it and the checks below.
 import icons { Icon }
 import ../editing
+import ../rules/cutting { Cut }
 import ../state
 import ./board { Board }
 import ./checks { Figures, Warnings }
 
 var shows_sheets = true
 var shows_numbers = false
+
+var lit: Cut? = none
+
+// Picks out one line of the cutting list on the drawing.
+pub fn light(cut: Cut?) { @lit = cut }
 
 pub view Workbench() {
   <section class="bench" aria-label="Drawing">
@@ -27,7 +33,7 @@ pub view Workbench() {
         <input type="checkbox" role="switch" checked={edit @shows_numbers}/>"Item numbers"
       </label>
     </div>
-    <Board shows_sheets={@shows_sheets} shows_numbers={@shows_numbers}/>
+    <Board shows_sheets={@shows_sheets} shows_numbers={@shows_numbers} lit={@lit}/>
     <Warnings wall={state.shown_wall} lintels={state.current_job.lintels}/>
     <Figures wall={state.shown_wall} frame={state.shown_frame}/>
   </section>
