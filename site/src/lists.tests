@@ -1,4 +1,4 @@
-import test_tabs { css, open_tab }
+import test_tabs { BrowserTab, css, open_tab }
 import ./steps { enter, rows }
 
 with test_tabs
@@ -60,4 +60,33 @@ test "a lintel that the table doesn't cover is listed with no size" {
   enter(tab, "Opening width", "2200")
   expect rows(tab).has("7|Lintel|NO SIZE|2380|1")
   expect rows(tab).has("9|Sill trimmer|70 × 45 F7|2200|1")
+}
+
+fn marks_on(tab: BrowserTab, plate: Str) -> Text {
+  figures = tab.texts(css(".plate-{plate} .figure"))
+  letters = tab.texts(css(".plate-{plate} .letter"))
+  List.filled_by(figures.size, i => figures[i] + letters[i]).join(" ")
+}
+
+test "each plate has a mark for every upright that's nailed to it" {
+  tab = open_tab("/")
+  tab.click("Plate marks")
+  expect marks_on(tab, "top")
+    == "0X 90T 645K 690S 735S 1178S 1734S 2290S 2335S 2380K 2767X 3155T 3270T 3578X 3750K 3795S 4262S 4730S 4775K 5365X 5955X"
+  expect marks_on(tab, "bottom")
+    == "0X 90T 645K 690J 735J 1178S 1734S 2290J 2335J 2380K 2767X 3155T 3270T 3578X 3750K 3795J 4730J 4775K 5365X 5955X"
+}
+
+test "the notes say where plates are joined, met and cut out" {
+  tab = open_tab("/")
+  enter(tab, "Longest plate", "4200")
+  tab.click("Plate marks")
+  expect tab.texts(css(".note")) == [
+    "Join the bottom plate at 3817.",
+    "Join the top plate at 3817.",
+    "Join the upper top plate at 2402.",
+    "J1 meets this wall from 0 to 90.",
+    "J2 meets this wall from 3200 to 3270.",
+    "Once the wall is standing, cut the bottom plate out of D1, from 3840 to 4730.",
+  ]
 }

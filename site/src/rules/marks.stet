@@ -3,8 +3,8 @@ import ./timber { Role, Timber }
 import ./wall { Wall }
 
 pub table Plate | label: Str {
-  top           | "Top plate"
-  bottom        | "Bottom plate"
+  top           | "Top"
+  bottom        | "Bottom"
 }
 
 // `at` is the upright's left face, as a tape that's hooked over the plate's left end reads it.

@@ -2,10 +2,12 @@
 import widgets/tabs
 import ../state
 import ./cutting_table { CuttingTable }
+import ./strips { Strips }
 import ./workbench
 
 table Listing | label: Str {
   cutting     | "Cutting list"
+  marks       | "Plate marks"
 }
 
 var shown = Listing.cutting
@@ -28,6 +30,7 @@ pub view Lists() {
           label="This wall's timbers"
           on.point={workbench.light(value)}
         />
+        :marks => <Strips wall={state.shown_wall} frame={state.shown_frame}/>
       }
     </tabs.Panel>
   </section>
