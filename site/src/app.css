@@ -10,6 +10,12 @@
 h1 { display: flex; align-items: center; gap: 0.5rem; margin: 0; font-size: 1.15rem; }
 h1 :global(svg) { color: var(--beam); }
 .actions { --gap: 0.35rem; margin-inline-start: auto; }
+.notice {
+  margin: 0;
+  padding: 0.35rem var(--gutter);
+  background: color-mix(in srgb, var(--pine) 35%, var(--background));
+  font-size: 0.85rem;
+}
 
 .app { --gutter: clamp(0.75rem, 2vw, 1.5rem); }
 main { max-width: 100rem; margin-inline: auto; padding: 0.5rem var(--gutter) 3rem; }

@@ -5,7 +5,7 @@ import widgets/tooltips
 import ./editing
 import ./state
 import ./views/inspector { Inspector }
-import ./views/lists { Lists }
+import ./views/lists { Lists, show_lintels }
 import ./views/workbench { Workbench }
 
 type Shortcut = undo | redo | remove | deselect
@@ -35,6 +35,7 @@ view Page() {
     on.keydown={if @listener.press(event, @commands) is some(shortcut) { run(shortcut) }}
   >
     <TopBar/>
+    <Notices/>
     <main>
       <div class="workspace">
         <Workbench/>
@@ -45,6 +46,20 @@ view Page() {
     <toasts.ToastList/>
     <tooltips.Tooltips/>
   </div>
+}
+
+view Notices() {
+  if state.is_unreadable {
+    <p class="notice" role="alert">
+      "The job that was saved in this browser couldn't be read, so this is the example."
+    </p>
+  }
+  if not state.current_job.are_sizes_confirmed {
+    <p class="notice">
+      "The sizes that this page starts with are made up. Don't build from them. "
+      <button class="link" on.click={show_lintels()}>"Enter your engineer's"</button>
+    </p>
+  }
 }
 
 view TopBar() {

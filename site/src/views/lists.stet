@@ -2,18 +2,25 @@
 import widgets/tabs
 import ../state
 import ./cutting_table { CuttingTable }
+import ./lintel_table { LintelTable }
 import ./strips { Strips }
 import ./workbench
 
 table Listing | label: Str {
   cutting     | "Cutting list"
   marks       | "Plate marks"
+  lintels     | "Lintel table"
 }
 
 var shown = Listing.cutting
 
+pub fn show_lintels() {
+  @shown = :lintels
+  Window.scroll_to("listings")
+}
+
 pub view Lists() {
-  <section class="lists">
+  <section class="lists" id="listings">
     <tabs.Tabs
       id="lists"
       aria-label="Lists"
@@ -31,6 +38,7 @@ pub view Lists() {
           on.point={workbench.light(value)}
         />
         :marks => <Strips wall={state.shown_wall} frame={state.shown_frame}/>
+        :lintels => <LintelTable/>
       }
     </tabs.Panel>
   </section>
