@@ -19,6 +19,14 @@ h1 :global(svg) { color: var(--beam); }
 
 .app { --gutter: clamp(0.75rem, 2vw, 1.5rem); }
 main { max-width: 100rem; margin-inline: auto; padding: 0.5rem var(--gutter) 3rem; }
+.wall-tabs { display: flex; align-items: center; gap: 0.75rem; }
+.wall-tabs :global([role="tablist"]) { min-width: 0; overflow-x: auto; }
+.wall-tabs > button { flex: none; }
+
+/* The dot takes no room, or it would move the next tab out from under a click as it appeared. */
+.wall-tabs :global([role="tab"]) { position: relative; padding-inline-end: 0.75rem; }
+.warning-dot { position: absolute; inset: 0.45rem 0.1rem auto auto; padding: 4px; border-radius: 50%; background: var(--flag); }
+
 .workspace {
   display: grid;
   grid-template: "bench fields" auto "lists fields" 1fr / minmax(0, 1fr) 20rem;

@@ -1,8 +1,10 @@
 import icons { Icon }
 import widgets/shortcuts { Command }
+import widgets/tabs
 import widgets/toasts
 import widgets/tooltips
 import ./editing
+import ./rules/warnings { warnings }
 import ./state
 import ./views/inspector { Inspector }
 import ./views/lists { Lists, show_lintels }
@@ -37,14 +39,42 @@ view Page() {
     <TopBar/>
     <Notices/>
     <main>
-      <div class="workspace">
-        <Workbench/>
-        <Inspector/>
-        <Lists/>
-      </div>
+      <WallTabs/>
+      <tabs.Panel id="walls">
+        <div class="workspace">
+          <Workbench/>
+          <Inspector/>
+          <Lists/>
+        </div>
+      </tabs.Panel>
     </main>
     <toasts.ToastList/>
     <tooltips.Tooltips/>
+  </div>
+}
+
+view WallTabs() {
+  live indexes: List<Int> = List.filled_by(state.current_job.walls.size, index => index)
+
+  <div class="wall-tabs">
+    <tabs.Tabs
+      id="walls"
+      aria-label="Walls"
+      items={@indexes}
+      selected={state.wall_index}
+      on.select={state.choose_wall(value)}
+    >
+      view label(index) {
+        wall = state.current_job.walls.get(index) else return
+        {wall.name}
+        if not warnings(wall, state.current_job.lintels).is_empty() {
+          <span class="warning-dot" role="img" aria-label="has warnings"></span>
+        }
+      }
+    </tabs.Tabs>
+    <button class="ghost small" on.click={editing.add_wall()}>
+      <Icon name={icons.plus}/>"Add wall"
+    </button>
   </div>
 }
 

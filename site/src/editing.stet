@@ -1,6 +1,7 @@
 // The things that a builder can do to a job's walls and fixtures.
 import widgets/toasts
-import ./rules/placing { Kind, moved, new_fixture }
+import ./rules/placing { Kind, moved, new_fixture, unused_name }
+import ./rules/wall { Wall }
 import ./state
 
 pub fn add_fixture(kind: Kind) {
@@ -32,4 +33,25 @@ pub fn nudge(dx: Int, dy: Int) {
 
 pub fn rename_wall(name: Str) {
   if not name.is_blank() { state.change_wall(wall => wall.name = name.trim()) }
+}
+
+// A new wall starts bare, with the height and the timber of the one that's shown.
+pub fn add_wall() {
+  append_wall(Wall { ..state.shown_wall, length: 3600, sheet_start: 0, fixtures: [] })
+}
+
+pub fn copy_wall() { append_wall(state.shown_wall) }
+
+fn append_wall(take added: Wall) {
+  added.name = unused_name("Wall ", state.current_job.walls.map(it => copy it.name))
+  state.change_job(it => it.walls.push(added))
+  state.choose_wall(state.current_job.walls.size - 1)
+}
+
+pub fn remove_wall() {
+  if state.current_job.walls.size == 1 { return }
+  index = state.wall_index
+  toasts.show("{state.shown_wall.name} was removed. Undo brings it back.")
+  state.change_job(it => { _ = it.walls.remove(index) })
+  state.choose_wall(max(index - 1, 0))
 }

@@ -68,7 +68,26 @@ view FixtureFields(fixture: Fixture) {
 
 view WallFields(wall: Wall) {
   <section>
-    <header><h2>"Wall"</h2></header>
+    <header>
+      <h2>"Wall"</h2>
+      <button
+        class="ghost small icon"
+        aria-label="Copy wall"
+        data-tip="Copy wall"
+        on.click={editing.copy_wall()}
+      >
+        <Icon name={icons.copy_plus}/>
+      </button>
+      <button
+        class="ghost small icon"
+        aria-label="Remove wall"
+        data-tip="Remove wall"
+        disabled={state.current_job.walls.size == 1}
+        on.click={editing.remove_wall()}
+      >
+        <Icon name={icons.trash_2}/>
+      </button>
+    </header>
     <label class="across">
       "Wall name" <input value={wall.name} maxlength="40" on.change={editing.rename_wall(value)}/>
     </label>

@@ -4,12 +4,14 @@ import ../state
 import ./cutting_table { CuttingTable }
 import ./lintel_table { LintelTable }
 import ./strips { Strips }
+import ./whole_job { WholeJob }
 import ./workbench
 
 table Listing | label: Str {
   cutting     | "Cutting list"
   marks       | "Plate marks"
   lintels     | "Lintel table"
+  whole_job   | "All walls"
 }
 
 var shown = Listing.cutting
@@ -39,6 +41,7 @@ pub view Lists() {
         />
         :marks => <Strips wall={state.shown_wall} frame={state.shown_frame}/>
         :lintels => <LintelTable/>
+        :whole_job => <WholeJob job={state.current_job}/>
       }
     </tabs.Panel>
   </section>

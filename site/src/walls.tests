@@ -1,0 +1,46 @@
+import test_tabs { css, open_tab, role }
+import ./steps { chain, enter, rows }
+
+with test_tabs
+
+test "a new wall takes the timber of the last, and a copy takes its openings too" {
+  tab = open_tab("/")
+  tab.click(role(:tab, "Bathroom"))
+  tab.click("Copy wall")
+  expect tab.value("Wall name") == "Wall 1" and chain(tab) == "1560 790 650 3000 2700"
+  tab.click("Add wall")
+  expect tab.value("Wall name") == "Wall 2" and chain(tab) == "3600 2700"
+  expect tab.value("Stud spacing") == "450"
+}
+
+test "Undo brings back a removed wall, and the last wall can't be removed" {
+  tab = open_tab("/")
+  tab.click("Remove wall")
+  expect tab.value("Wall name") == "Bathroom" and tab.is_disabled("Remove wall")
+  tab.click("Undo")
+  expect tab.value("Wall name") == "North"
+}
+
+test "an unfinished entry stays with its own wall, and Undo goes back there" {
+  tab = open_tab("/")
+  tab.type("Length", "4000")
+  tab.click(role(:tab, "Bathroom"))
+  expect tab.value("Length") == "3000" and tab.count(css(".warning-dot")) == 1
+  tab.click("All walls")
+  expect tab.has_text(css(".whole-job .alert"), "North: D1 isn't framed")
+  tab.click("Undo")
+  expect tab.value("Length") == "6000" and tab.count(css(".warning-dot")) == 0
+}
+
+test "the list for all walls adds up their timbers" {
+  tab = open_tab("/")
+  tab.click("Copy wall")
+  tab.click("All walls")
+  expect rows(tab)[..4] == [
+    "1|Bottom plate|90 × 45 MGP10|6000|2",
+    "2|Bottom plate|70 × 35 MGP10|3000|1",
+    "3|Top plate|90 × 45 MGP10|6000|4",
+    "4|Top plate|70 × 35 MGP10|3000|1",
+  ]
+  expect tab.texts(css(".totals li"))[0] == "90 × 45 MGP10 143.5 m"
+}
