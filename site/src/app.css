@@ -38,4 +38,6 @@ main { max-width: 100rem; margin-inline: auto; padding: 0.5rem var(--gutter) 3re
   .workspace { grid-template: "bench" "fields" "lists" / minmax(0, 1fr); }
 }
 
-@media print { .actions { display: none; } }
+@media print {
+  .actions, .app:has(:global(.printout)) > :is(header, main, .notice) { display: none; }
+}

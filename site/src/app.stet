@@ -8,11 +8,13 @@ import ./rules/warnings { warnings }
 import ./state
 import ./views/inspector { Inspector }
 import ./views/lists { Lists, show_lintels }
+import ./views/printout { Printout }
 import ./views/workbench { Workbench }
 
-type Shortcut = undo | redo | remove | deselect
+type Shortcut = undo | redo | remove | deselect | print
 
 var listener = shortcuts.Listener()
+var is_printing = false
 
 live commands = [
   Command { id: Shortcut.undo, label: "Undo", keys: "mod+z" },
@@ -20,6 +22,7 @@ live commands = [
   Command { id: Shortcut.remove, label: "Remove", keys: "delete" },
   Command { id: Shortcut.remove, label: "Remove", keys: "backspace" },
   Command { id: Shortcut.deselect, label: "Deselect", keys: "escape" },
+  Command { id: Shortcut.print, label: "Print site sheets", keys: "mod+p" },
 ]
 
 fn run(shortcut: Shortcut) {
@@ -28,6 +31,7 @@ fn run(shortcut: Shortcut) {
     :redo => state.go_forward()
     :remove => editing.remove_fixture()
     :deselect => state.select(none)
+    :print => @is_printing = true
   }
 }
 
@@ -48,6 +52,7 @@ view Page() {
         </div>
       </tabs.Panel>
     </main>
+    if @is_printing { <Printout on.close={@is_printing = false}/> }
     <toasts.ToastList/>
     <tooltips.Tooltips/>
   </div>
@@ -113,6 +118,9 @@ view TopBar() {
         on.click={state.go_forward()}
       >
         <Icon name={icons.redo_2}/>
+      </button>
+      <button class="primary" on.click={@is_printing = true}>
+        <Icon name={icons.printer}/>"Print site sheets"
       </button>
     </div>
   </header>

@@ -1,0 +1,37 @@
+import test_tabs { css, open_tab, role }
+import ./steps { enter, rows }
+
+with test_tabs
+
+test "the printout has each wall's list and marks, and nothing else of the page" {
+  tab = open_tab("/")
+  on_screen = rows(tab)
+  tab.click("Print site sheets")
+  expect tab.is_visible("Close") and tab.is_visible(css("#board"))
+  tab.set_printing(true)
+  expect tab.texts(css(".site-sheet h2")) == [
+    "North: cutting list",
+    "North: plate marks",
+    "Bathroom: cutting list",
+    "Bathroom: plate marks",
+    "All walls: cutting list",
+  ]
+  expect rows(tab, selector: ".site-sheet:nth-of-type(1)") == on_screen
+  expect tab.count(css(".site-sheet:nth-of-type(1) .tag")) == 46
+  expect tab.count(css(".site-sheet:nth-of-type(2) .mark")) == 41
+  expect not tab.is_visible("Close") and not tab.is_visible(css("#board"))
+}
+
+test "one wall can be printed alone, and its warnings go with it" {
+  tab = open_tab("/")
+  tab.click(role(:tab, "Bathroom"))
+  tab.focus("Door D1")
+  enter(tab, "From left end", "300")
+  enter(tab, "Opening width", "2400")
+  tab.click("Print site sheets")
+  tab.click("Every wall")
+  expect tab.texts(css(".site-sheet h2")) == ["Bathroom: cutting list", "Bathroom: plate marks"]
+  expect tab.count(css(".site-sheet .warnings p")) == 2
+  expect tab.texts(css(".site-sheet .flagged")) == ["NO SIZE"]
+  expect tab.texts(css(".site-sheet strong")) == ["Sizes not confirmed", "Sizes not confirmed"]
+}
