@@ -9,6 +9,8 @@
 }
 h1 { display: flex; align-items: center; gap: 0.5rem; margin: 0; font-size: 1.15rem; }
 h1 :global(svg) { color: var(--beam); }
+.job-name { flex: 1 1 7rem; width: 7rem; max-width: 18rem; }
+.job-name:not(:hover, :focus) { border-color: transparent; background: none; box-shadow: none; }
 .actions { --gap: 0.35rem; margin-inline-start: auto; }
 .notice {
   margin: 0;

@@ -7,6 +7,7 @@ import ./editing
 import ./rules/warnings { warnings }
 import ./state
 import ./views/inspector { Inspector }
+import ./views/job_menu { JobMenu }
 import ./views/lists { Lists, show_lintels }
 import ./views/printout { Printout }
 import ./views/workbench { Workbench }
@@ -100,6 +101,13 @@ view Notices() {
 view TopBar() {
   <header class="top-bar">
     <h1><Icon name={icons.fence}/>"Stud Wall Framer"</h1>
+    <input
+      class="job-name"
+      aria-label="Job name"
+      maxlength="60"
+      value={state.current_job.name}
+      on.change={editing.rename_job(value)}
+    />
     <div class="row actions">
       <button
         class="ghost icon"
@@ -119,6 +127,7 @@ view TopBar() {
       >
         <Icon name={icons.redo_2}/>
       </button>
+      <JobMenu/>
       <button class="primary" on.click={@is_printing = true}>
         <Icon name={icons.printer}/>"Print site sheets"
       </button>

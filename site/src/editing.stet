@@ -55,3 +55,7 @@ pub fn remove_wall() {
   state.change_job(it => { _ = it.walls.remove(index) })
   state.choose_wall(max(index - 1, 0))
 }
+
+pub fn rename_job(name: Str) {
+  if not name.is_blank() { state.change_job(it => it.name = name.trim()) }
+}

@@ -13,6 +13,10 @@ pub data Job {
 
 pub Job is Json
 
+pub fn blank_job() -> Job {
+  Job { name: "New job", walls: [Wall { name: "Wall 1", length: 3600, height: 2440 }], lintels: [] }
+}
+
 pub fn example_job() -> Job {
   north = Wall {
     name: "North",

@@ -1,0 +1,44 @@
+import json
+import test_tabs { BrowserTab, css, open_tab }
+import ./rules/job { example_job }
+import ./steps { chain, enter }
+
+with test_tabs
+
+fn pick(tab: BrowserTab, item: Str) {
+  tab.click("Job")
+  tab.click(item)
+}
+
+fn open(tab: BrowserTab, bytes: [u8]) {
+  tab.add_file("job.json", "application/json", bytes)
+  pick(tab, "Open a file")
+  tab.drop_files(css(".drop-zone"), ["job.json"])
+}
+
+test "a job that's saved to a file opens again" {
+  tab = open_tab("/")
+  enter(tab, "Job name", "Shed")
+  enter(tab, "Length", "5400")
+  pick(tab, "Save to a file")
+  pick(tab, "Start a new job")
+  expect chain(tab) == "3600 2440"
+  open(tab, tab.downloads()[0].body)
+  expect tab.value("Job name") == "Shed" and chain(tab) == "780 1510 1550 890 670 5400 2700"
+  tab.click("Undo")
+  expect tab.value("Job name") == "New job"
+}
+
+test "a file that isn't a job changes nothing" {
+  tab = open_tab("/")
+  no_spacing = json.encode(example_job()).replace(`"spacing":450`, `"spacing":0`)
+  open(tab, each("hello", `{"name":"Empty","walls":[],"lintels":[]}`, no_spacing[..]).bytes)
+  expect tab.has_text(css(".toast"), "nothing was changed") and tab.is_disabled("Undo")
+}
+
+test "a saved job that can't be read is reported" {
+  tab = open_tab("/")
+  tab.store(:local, "job", "damaged")
+  tab.reload()
+  expect tab.screen().contains("couldn't be read")
+}
