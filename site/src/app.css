@@ -15,13 +15,13 @@ h1 :global(svg) { color: var(--beam); }
 .notice {
   margin: 0;
   padding: 0.35rem var(--gutter);
-  background: color-mix(in srgb, var(--pine) 35%, var(--background));
+  background: light-dark(#f8efd9, #2e281b);
   font-size: 0.85rem;
 }
 
 .app { --gutter: clamp(0.75rem, 2vw, 1.5rem); }
 main { max-width: 100rem; margin-inline: auto; padding: 0.5rem var(--gutter) 3rem; }
-.wall-tabs { display: flex; align-items: center; gap: 0.75rem; }
+.wall-tabs { display: flex; align-items: center; gap: 0.75rem; margin-bottom: 0.75rem; }
 .wall-tabs :global([role="tablist"]) { min-width: 0; overflow-x: auto; }
 .wall-tabs > button { flex: none; }
 

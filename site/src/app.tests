@@ -7,6 +7,7 @@ test "the first wall is drawn with its lintels, sheet joins and dimensions" {
   tab = open_tab("/")
   expect tab.texts(css(".lintel-label")) == ["190 × 45 MGP10", "90 × 45 MGP10"]
   expect tab.texts(css(".dimension text")) == ["780", "1510", "1550", "890", "1270", "6000", "2700"]
+  expect tab.texts(css(".hole-size")) == ["1200h × 1510w", "head 2100", "2100h × 890w", "head 2100"]
   expect tab.count(css(".sheet-join")) == 4
   expect tab.count(css(`.lintel[x="690"][y="-2290"][width="1690"][height="190"]`)) == 1
   expect tab.count(css(`.sill[x="780"][y="-900"][width="1510"][height="45"]`)) == 1
@@ -103,4 +104,19 @@ test "what no longer fits is flagged, and comes back when there's room" {
   expect tab.is_visible("W1 doesn't fit") and tab.count(css(".hole")) == 1
   enter(tab, "Frame height", "2400")
   expect tab.count(css(".warnings p")) == 0 and tab.count(css(".hole")) == 2
+}
+
+test "every list fits a phone" {
+  tab = open_tab("/")
+  tab.resize(390, 800)
+  expect not tab.overflows_horizontally(css(".cutting > :first-child"))
+  for listing in ["Plate marks", "Lintel table", "All walls", "Cutting list"] {
+    tab.click(listing)
+    expect not tab.overflows_horizontally(css("html"))
+  }
+}
+
+test "nothing that's done at random breaks the page" {
+  set_time_limit(120s)
+  open_tab("/").run_random_steps(80)
 }

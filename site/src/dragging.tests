@@ -1,4 +1,4 @@
-import test_tabs { BrowserTab, css, open_tab }
+import test_tabs { BrowserTab, css, open_blank_tab, open_tab, wait }
 import ./steps { chain }
 
 with test_tabs
@@ -68,4 +68,18 @@ test "the keys nudge and remove the fixture that has the focus" {
   expect chain(tab) == "3840 890 1270 6000 2700"
   tab.press("ctrl+z")
   expect chain(tab).starts_with("690 1510")
+}
+
+test "a finger drags a door, and it stays under the finger when the wall is zoomed" {
+  tab = open_blank_tab()
+  tab.add_touch_screen()
+  tab.visit("/")
+  tab.click("Zoom in")
+  wait(1s)
+  tab.finger_down(css("#board"), 4000.0, -1200.0)
+  tab.finger_move(css("#board"), 4100.0, -1200.0)
+  tab.finger_move(css("#board"), 4300.0, -1200.0)
+  tab.finger_up()
+  tab.reload()
+  expect chain(tab) == "780 1510 1850 890 970 6000 2700"
 }

@@ -72,7 +72,7 @@ test "each plate has a mark for every upright that's nailed to it" {
   tab = open_tab("/")
   tab.click("Plate marks")
   expect marks_on(tab, "top")
-    == "0X 90T 645K 690S 735S 1178S 1734S 2290S 2335S 2380K 2767X 3155T 3270T 3578X 3750K 3795S 4262S 4730S 4775K 5365X 5955X"
+    == "0X 90T 645K 690C 735C 1178C 1734C 2290C 2335C 2380K 2767X 3155T 3270T 3578X 3750K 3795C 4262C 4730C 4775K 5365X 5955X"
   expect marks_on(tab, "bottom")
     == "0X 90T 645K 690J 735J 1178S 1734S 2290J 2335J 2380K 2767X 3155T 3270T 3578X 3750K 3795J 4730J 4775K 5365X 5955X"
 }
@@ -85,8 +85,8 @@ test "the notes say where plates are joined, met and cut out" {
     "Join the bottom plate at 3817.",
     "Join the top plate at 3817.",
     "Join the upper top plate at 2402.",
-    "J1 meets this wall from 0 to 90.",
-    "J2 meets this wall from 3200 to 3270.",
+    "A1 meets this wall from 0 to 90.",
+    "A2 meets this wall from 3200 to 3270.",
     "Once the wall is standing, cut the bottom plate out of D1, from 3840 to 4730.",
   ]
 }

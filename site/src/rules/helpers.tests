@@ -20,5 +20,5 @@ pub fn door(left: Position, width: Width) -> Fixture {
 }
 
 pub fn junction(left: Position) -> Fixture {
-  Fixture { name: "J1", left, width: 90, shape: :junction }
+  Fixture { name: "A1", left, width: 90, shape: :junction }
 }

@@ -23,9 +23,9 @@ pub fn example_job() -> Job {
     length: 6000,
     height: 2700,
     fixtures: [
-      Fixture { name: "J1", left: 0, width: 90, shape: :junction },
+      Fixture { name: "A1", left: 0, width: 90, shape: :junction },
       Fixture { name: "W1", left: 780, width: 1510, shape: :window(2100, 1200) },
-      Fixture { name: "J2", left: 3200, width: 70, shape: :junction },
+      Fixture { name: "A2", left: 3200, width: 70, shape: :junction },
       Fixture { name: "D1", left: 3840, width: 890, shape: :door(2100) },
     ],
   }

@@ -6,7 +6,7 @@ test "each plate is marked for just the uprights that reach it" {
   timbers = Frame(wall, two_lintels).timbers
   top = marks(wall, timbers, :top).map(mark => "{mark.at}{mark.role.letter}")
   bottom = marks(wall, timbers, :bottom).map(mark => "{mark.at}{mark.role.letter}")
-  expect top.join(" ") == "0X 305X 610K 655S 1178S 1600S 1645K 1755X"
+  expect top.join(" ") == "0X 305X 610K 655C 1178C 1600C 1645K 1755X"
   expect bottom.join(" ") == "0X 305X 610K 655J 1600J 1645K 1755X"
 }
 

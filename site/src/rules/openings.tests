@@ -27,7 +27,7 @@ test "two openings may share a king stud, but come no closer" {
 
 test "a wall may end beside a hole, but not in it" {
   expect misfits([door(500, 900), junction(1400), junction(410)]) == [none, none, none]
-  expect misfits([door(500, 900), junction(1399)]) == [:clash("J1"), :clash("D1")]
+  expect misfits([door(500, 900), junction(1399)]) == [:clash("A1"), :clash("D1")]
 }
 
 test "an opening that's past the table gets no size, and keeps all the room above it" {

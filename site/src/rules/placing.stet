@@ -9,7 +9,7 @@ pub type Grip = whole | left_side | right_side | head | sill
 pub table Kind | label: Str       | prefix: Str {
   window       | "Window"         | "W"
   door         | "Door"           | "D"
-  junction     | "Adjoining wall" | "J"
+  junction     | "Adjoining wall" | "A"
 }
 
 const grid = 10

@@ -10,7 +10,7 @@ pub table Role  | label: Str       | is_upright: Bool | letter: Str {
   lintel        | "Lintel"         | false            | ""
   sill          | "Sill trimmer"   | false            | ""
   sill_stud     | "Sill stud"      | true             | "S"
-  jack          | "Jack stud"      | true             | "S"
+  jack          | "Jack stud"      | true             | "C"
   packer        | "Packer"         | true             | "P"
   nogging       | "Nogging"        | false            | ""
   block         | "Junction block" | false            | ""

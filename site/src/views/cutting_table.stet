@@ -38,18 +38,16 @@ pub view CuttingTable(lines: [Line], label: Str, on.point: Cut?) {
     <data_table.Table table={@table} label={label} cards={false} on.pointerleave={on.point(none)}>
       // The table's own body draws only the rows in view, and a printout has to have them all.
       view body() {
-        <tbody>
-          for index, position in @table.positions key index {
-            row = @table.row_at(position) else continue
-            <data_table.TableRow
-              table={@table}
-              index={index}
-              row={row}
-              cell={Cell}
-              on.pointerenter={on.point(lines[position].cut)}
-            />
-          }
-        </tbody>
+        for index, position in @table.positions key index {
+          row = @table.row_at(position) else continue
+          <data_table.TableRow
+            table={@table}
+            index={index}
+            row={row}
+            cell={Cell}
+            on.pointerenter={on.point(lines[position].cut)}
+          />
+        }
       }
     </data_table.Table>
     <div class="totals">

@@ -61,7 +61,7 @@ pub view Drawing(
 }
 
 view Piece(timber: Timber, is_lit: Bool) {
-  live size = timber.section?.text() else "no size"
+  live size = cut_of(timber).size_text()
 
   <rect
     class="timber {timber.role.name}"
@@ -81,6 +81,7 @@ view Hole(opening: Opening, em: Int) {
   live height = opening.head - opening.sill
   live x = opening.left + @width / 2
   live y = -opening.head + @height / 2
+  live has_room = @width > 7 * em and @height > 4 * em
 
   <rect
     class="hole"
@@ -90,9 +91,12 @@ view Hole(opening: Opening, em: Int) {
     width={@width}
     height={@height}
   />
-  <text class="name" x={@x} y={@y - em * 3 / 4}>{opening.name}</text>
-  if @width > 7 * em {
-    <text x={@x} y={@y + em * 3 / 4}>"{@height}h × {@width}w"</text>
+  <text class="name" x={@x} y={@y - if @has_room { em * 3 / 2 } else { 0 }}>
+    {opening.name}
+  </text>
+  if @has_room {
+    <text class="hole-size" x={@x} y={@y}>"{@height}h × {@width}w"</text>
+    <text class="hole-size" x={@x} y={@y + em * 3 / 2}>"head {opening.head}"</text>
   }
 }
 

@@ -8,6 +8,8 @@ section {
   border: 1px solid var(--border);
   border-radius: 10px;
 }
+.hint { display: flex; gap: 0.6rem; margin: 0; padding: 0.8rem 1rem; background: var(--glass); border-radius: 10px; }
+.hint :global(svg) { flex: none; margin-top: 0.2em; color: var(--chalk); }
 .selection { border-color: var(--chalk); box-shadow: 0 0 0 1px var(--chalk); }
 header { grid-column: 1 / -1; display: flex; align-items: center; gap: 0.25rem; }
 h2 { margin: 0 auto 0 0; font-size: 0.95rem; }

@@ -10,10 +10,27 @@ pub view Inspector() {
   <aside aria-label="Measurements" key={state.wall_index}>
     if state.selected is some(index) and state.shown_wall.fixtures.get(index) is some(fixture) {
       <FixtureFields key={index} fixture={fixture}/>
+    } else {
+      <Hint/>
     }
     <WallFields wall={state.shown_wall}/>
     <SizeFields sizes={state.shown_wall.sizes}/>
   </aside>
+}
+
+view Hint() {
+  <p class="hint">
+    <Icon name={icons.move_horizontal}/>
+    <span>
+      if state.shown_wall.fixtures.is_empty() {
+        <b>"Add a window, a door or an adjoining wall"</b>
+        ", and then drag it into place."
+      } else {
+        <b>"Drag a window or a door"</b>
+        ", and the frame rebuilds around it. Select one to stretch it, or to type its size."
+      }
+    </span>
+  </p>
 }
 
 fn reshape(shape: Shape) { state.change_fixture(it => it.shape = shape) }
