@@ -21,6 +21,16 @@ spec fn Frame.is_backed(self, wall: Wall, x: Int) -> Bool {
   every y in wall.stud_bottom()..wall.stud_top() { is_timber_or_hole(@timbers, @openings, x, y) }
 }
 
+spec fn is_hole_of(opening: Opening, fixture: Fixture) -> Bool {
+  is_level = match fixture.shape {
+    :door(head) => opening.head == head and opening.sill == 0
+    :window(head, height) => opening.head == head and opening.sill == head - height
+    :junction => false
+  }
+
+  is_level and opening.left == fixture.left and opening.right == fixture.left + fixture.width
+}
+
 pub fn Frame.new(wall: Wall, lintels: [Lintel]) -> Frame {
   // The posts are never further apart than the spacing, and each is really there at every height.
   claim result.row.length == wall.length and result.row.stud == wall.sizes.stud
@@ -31,7 +41,12 @@ pub fn Frame.new(wall: Wall, lintels: [Lintel]) -> Frame {
 
   // Every vertical sheet edge has timber behind it.
   claim every x in 0..wall.length {
-    if needs_backing(wall, result.junctions, x) { result.is_backed(wall, x) }
+    if needs_backing(wall, result.openings, result.junctions, x) { result.is_backed(wall, x) }
+  }
+
+  // The only holes are those that the builder asked for.
+  claim every opening in result.openings {
+    any fixture in wall.fixtures { is_hole_of(opening, fixture) }
   }
 
   // Each opening has a lintel, which has no size just when the opening is wider than every row.

@@ -40,6 +40,15 @@ pub spec fn Row.is_spaced(self, spacing: Int) -> Bool {
   every i in 1..@posts.size { @posts[i].left - @posts[i - 1].right + @stud <= spacing }
 }
 
+// It's the same wall, and is still solid wherever it was.
+pub spec fn Row.has_grown_from(self, before: Row) -> Bool {
+  @length == before.length
+    and @stud == before.stud
+    and (every x in 0..@length {
+      if before.is_solid_at(x) { @is_solid_at(x) }
+    })
+}
+
 // Makes the wall solid from `from` to `to`, with studs as near to `ideal_left` as there's room for.
 // This is how crowded studs merge: timber that's already there is used, and isn't doubled.
 pub fn Row.back(edit self, from: Int, to: Int, ideal_left: Int, purpose: Purpose) {

@@ -11,14 +11,21 @@ pub const sheet_bearing = 15
 // How much timber shows beside an adjoining wall, to fix the lining to in the corner.
 pub const corner_bearing = 25
 
-// Whether a sheet's edge has to be fixed here: at a join, at an end of the wall or in a corner.
-pub spec fn needs_backing(wall: Wall, junctions: [Fixture], x: Int) -> Bool {
+// Whether a sheet's edge has to be fixed here: at a join, at an end of the wall, beside a hole or
+// in a corner.
+pub spec fn needs_backing(wall: Wall, openings: [Opening], junctions: [Fixture], x: Int) -> Bool {
   x < sheet_bearing
     or x >= wall.length - sheet_bearing
     or (any join in 0..wall.length {
       wall.is_sheet_join(join) and join - sheet_bearing <= x < join + sheet_bearing
     })
+    or (any opening in openings { is_beside(opening, x) })
     or (any junction in junctions { is_in_corner(junction, x) })
+}
+
+spec fn is_beside(opening: Opening, x: Int) -> Bool {
+  opening.left - sheet_bearing <= x < opening.left
+    or opening.right <= x < opening.right + sheet_bearing
 }
 
 spec fn is_in_corner(junction: Fixture, x: Int) -> Bool {
@@ -30,26 +37,36 @@ pub fn set_out(wall: Wall, openings: [Opening], junctions: [Fixture]) -> Row {
   claim result.length == wall.length and result.stud == wall.sizes.stud
   claim result.is_spaced(wall.sizes.spacing)
   claim every x in 0..wall.length {
-    if needs_backing(wall, junctions, x) { result.is_solid_at(x) }
+    if needs_backing(wall, openings, junctions, x) { result.is_solid_at(x) }
   }
 
   var row = Row(wall.length, wall.sizes.stud)
-  add_jambs_and_kings(edit row, openings)
+  add_jambs(edit row, openings)
+  add_kings(edit row, openings)
   back_corners(edit row, junctions)
   back_joins(edit row, wall.sheet_joins())
   row.fill(wall.sizes.spacing)
   row
 }
 
-fn add_jambs_and_kings(edit row: Row, openings: [Opening]) {
-  claim row.length == old row.length and row.stud == old row.stud
+fn add_jambs(edit row: Row, openings: [Opening]) {
+  claim row.has_grown_from(old row)
+  claim every opening in openings {
+    every x in 0..row.length {
+      if is_beside(opening, x) { row.is_solid_at(x) }
+    }
+  }
 
   for opening in openings {
     row.back(opening.lintel_left(), opening.left, opening.lintel_left(), :common)
     row.back(opening.right, opening.lintel_right(), opening.right, :common)
   }
+}
 
-  // The kings go in after every jamb, so that none takes the place of a neighbour's jamb.
+// The kings go in after every jamb, so that none takes the place of a neighbour's jamb.
+fn add_kings(edit row: Row, openings: [Opening]) {
+  claim row.has_grown_from(old row)
+
   stud = row.stud
   for opening in openings {
     for left in [opening.lintel_left() - stud, opening.lintel_right()] {
@@ -59,7 +76,7 @@ fn add_jambs_and_kings(edit row: Row, openings: [Opening]) {
 }
 
 fn back_corners(edit row: Row, junctions: [Fixture]) {
-  claim row.length == old row.length and row.stud == old row.stud
+  claim row.has_grown_from(old row)
   claim every junction in junctions {
     every x in 0..row.length {
       if is_in_corner(junction, x) { row.is_solid_at(x) }
@@ -75,10 +92,7 @@ fn back_corners(edit row: Row, junctions: [Fixture]) {
 }
 
 fn back_joins(edit row: Row, joins: [Int]) {
-  claim row.length == old row.length and row.stud == old row.stud
-  claim every x in 0..row.length {
-    if (old row).is_solid_at(x) { row.is_solid_at(x) }
-  }
+  claim row.has_grown_from(old row)
 
   claim every join in joins {
     every x in 0..row.length {

@@ -55,7 +55,7 @@ pub fn Wall.stud_top(self) -> Int {
 }
 
 // Sheets are laid both ways from `sheet_start`, and are cut off at the wall's ends.
-pub fn Wall.is_sheet_join(self, x: Int) -> Bool {
+pub spec fn Wall.is_sheet_join(self, x: Int) -> Bool {
   0 < x < @length and (x - @sheet_start) % @sheet_width == 0
 }
 
@@ -67,8 +67,9 @@ pub fn Wall.sheet_joins(self) -> List<Int> {
   claim every x in result { @is_sheet_join(x) }
 
   var joins = List<Int>()
-  for x in 0..@length {
-    if @is_sheet_join(x) { joins.push(x) }
+  first = @sheet_start % @sheet_width
+  for x in 1..@length {
+    if x % @sheet_width == first { joins.push(x) }
   }
 
   joins
