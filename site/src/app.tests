@@ -106,6 +106,18 @@ test "what no longer fits is flagged, and comes back when there's room" {
   expect tab.count(css(".warnings p")) == 0 and tab.count(css(".hole")) == 2
 }
 
+test "a door that's left off the drawing by a shorter wall can still be moved" {
+  tab = open_tab("/")
+  enter(tab, "Length", "12000")
+  tab.click("Door D1")
+  enter(tab, "From left end", "10000")
+  tab.click("Select W1")
+  enter(tab, "Length", "5000")
+  tab.click("Select D1")
+  enter(tab, "From left end", "3600")
+  expect chain(tab) == "780 1510 1310 890 510 5000 2700"
+}
+
 test "every list fits a phone" {
   tab = open_tab("/")
   tab.resize(390, 800)

@@ -8,6 +8,8 @@ section {
   border: 1px solid var(--border);
   border-radius: 10px;
 }
+.picker { --gap: 0.35rem; }
+.picker [aria-pressed="true"] { background: var(--primary); color: var(--primary-foreground); }
 .hint { display: flex; gap: 0.6rem; margin: 0; padding: 0.8rem 1rem; background: var(--glass); border-radius: 10px; }
 .hint :global(svg) { flex: none; margin-top: 0.2em; color: var(--chalk); }
 .selection { border-color: var(--chalk); box-shadow: 0 0 0 1px var(--chalk); }

@@ -8,6 +8,7 @@ import ./number_field { Millimetres }
 
 pub view Inspector() {
   <aside aria-label="Measurements" key={state.wall_index}>
+    if not state.shown_wall.fixtures.is_empty() { <FixturePicker/> }
     if state.selected is some(index) and state.shown_wall.fixtures.get(index) is some(fixture) {
       <FixtureFields key={index} fixture={fixture}/>
     } else {
@@ -16,6 +17,22 @@ pub view Inspector() {
     <WallFields wall={state.shown_wall}/>
     <SizeFields sizes={state.shown_wall.sizes}/>
   </aside>
+}
+
+// This reaches a fixture even if shortening its wall has left it off the edge of the drawing.
+view FixturePicker() {
+  <div class="row picker" role="group" aria-label="In this wall">
+    for index, fixture in state.shown_wall.fixtures key index {
+      <button
+        class="small"
+        aria-label="Select {fixture.name}"
+        aria-pressed={state.selected == index}
+        on.click={state.select(index)}
+      >
+        {fixture.name}
+      </button>
+    }
+  </div>
 }
 
 view Hint() {
