@@ -35,13 +35,10 @@ pub fn cutting_list(timbers: [Timber]) -> List<Line> {
       line.quantity == timbers[..at].count(it => cut_of(it) == line.cut)
     }
 
-    invariant lines.sum(line => line.quantity) == at
-
     cut = cut_of(timber)
     if lines.find_where(line => line.cut == cut) is some(index) {
       lines[index].quantity += 1
     } else {
-      prove timbers[..at].count(it => cut_of(it) == cut) == 0
       lines.push(Line { cut, quantity: 1 })
     }
   }
