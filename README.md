@@ -48,7 +48,7 @@ The brief leaves these open, so check them against your engineer's details.
 - Sheets have one layout for each wall, running both ways from "Sheets start at". If the cladding and the lining break at different places, only the layout that you enter is backed. Horizontal sheet joins aren't backed.
 - Jambs are placed first, then kings, then the studs beside adjoining walls, and then those behind sheet joins. Each uses timber that's already there if it can, and otherwise stands hard against it. A sliver that has to be solid gets a ripped packer. What's left is divided into equal bays, so 450 spacing behind 1200 sheets comes out at 400.
 - Noggings divide the studs' height evenly, and are staggered above and below each level. A gap of under 30 mm gets none.
-- The bottom plate runs through doorways, to be cut out later. Long plates are joined on the middle of a stud, which may be a short one, and two top plates are lapped by 1200 where they can be. Plates aren't lapped at corners.
+- The bottom plate runs through doorways, to be cut out later. Long plates are joined on the middle of a line of studs. Where they can be, joins are kept clear of openings, and two top plates are lapped by 1200. Plates aren't lapped at corners.
 
 ## The code
 

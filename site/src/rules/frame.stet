@@ -60,7 +60,7 @@ pub fn Frame.new(wall: Wall, lintels: [Lintel]) -> Frame {
   junctions = fixtures.filter(fixture => fixture.shape is :junction)
   row = set_out(wall, openings, junctions)
   timbers = studwork(wall, openings, row.posts)
-    + plates(wall, row)
+    + plates(wall, row, openings)
     + noggings(wall, row, openings, junctions)
   Frame { openings, junctions, row, timbers }
 }

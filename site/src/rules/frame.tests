@@ -51,3 +51,8 @@ test "long plates are joined on studs, and the top two are lapped" {
     (4800, 8400, 2655, 2700),
   ]
 }
+
+test "a plate isn't joined in a doorway" {
+  wall = wall_with([door(5550, 890)], length: 8400)
+  expect boxes(wall, :bottom_plate) == [(0, 5527, 0, 45), (5527, 8400, 0, 45)]
+}

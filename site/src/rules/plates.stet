@@ -1,4 +1,5 @@
 // The top and bottom plates, which are joined on a stud if the wall is longer than the timber.
+import ./openings { Opening }
 import ./posts { Row }
 import ./timber { Role, Timber }
 import ./uprights { wall_section }
@@ -7,33 +8,40 @@ import ./wall { Wall }
 // A join in the upper top plate is kept this far from any in the plate under it, if it can be.
 const lap = 1200
 
-pub fn plates(wall: Wall, row: Row) -> List<Timber> {
+const shortest_piece = 600
+
+pub fn plates(wall: Wall, row: Row, openings: [Opening]) -> List<Timber> {
   studs = row.posts.filter(post => post.width() == row.stud)
   centres = studs.map(post => post.left + row.stud / 2)
-  joins = choose_joins(wall, centres, [])
+  joins = choose_joins(wall, openings, centres, [])
 
   var timbers =
     plate(wall, :bottom_plate, 0, joins) + plate(wall, :top_plate, wall.stud_top(), joins)
   if wall.sizes.has_double_top_plate {
-    upper_joins = choose_joins(wall, centres, joins)
+    upper_joins = choose_joins(wall, openings, centres, joins)
     timbers.append(plate(wall, :top_plate, wall.height - wall.sizes.plate, upper_joins))
   }
 
   timbers
 }
 
-// Makes each piece as long as it can be, without leaving a stub at the end.
-fn choose_joins(wall: Wall, centres: [Int], joins_below: [Int]) -> List<Int> {
+// Makes each piece as long as it can be, without leaving a stub at the end. It stops short of an
+// opening if it can, since a join in a doorway would have no stud to hold it.
+fn choose_joins(wall: Wall, openings: [Opening], centres: [Int], joins_below: [Int]) -> List<Int> {
   var joins = List<Int>(), start = 0
   while wall.length - start > wall.sizes.longest_plate {
     furthest = min(start + wall.sizes.longest_plate, wall.length - lap)
-    in_reach = centres.filter(x => start < x <= furthest)
-    start =
-      in_reach.max_by(x => (lap_at(x, joins_below), x)) else panic("a plate always spans a bay")
+    in_reach = centres.filter(x => start + shortest_piece < x <= furthest)
+    start = in_reach.max_by(x => (lap_at(x, joins_below), is_clear(x, openings), x))
+      else panic("a plate always spans a bay")
     joins.push(start)
   }
 
   joins
+}
+
+fn is_clear(x: Int, openings: [Opening]) -> Bool {
+  not openings.any(opening => opening.left <= x < opening.right)
 }
 
 fn lap_at(x: Int, joins_below: [Int]) -> Int {
