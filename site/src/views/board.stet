@@ -83,7 +83,9 @@ view Handle(index: Int, fixture: Fixture) {
   >
     <rect x={@x - @width / 2} y={-@top} width={@width} height={@top - @bottom}/>
     if @is_misfit {
-      <text x={@x} y={-@y} font-size={@paper.em}>"{fixture.name} doesn't fit"</text>
+      <text x={@x} y={-@y - @paper.em * 3 / 2} font-size={@paper.em}>
+        "{fixture.name} doesn't fit"
+      </text>
     }
     if state.selected == index and @kind != :junction {
       <Knob index={index} grip={:left_side} x={fixture.left} y={@y}/>
