@@ -83,3 +83,19 @@ test "a finger drags a door, and it stays under the finger when the wall is zoom
   tab.reload()
   expect chain(tab) == "780 1510 1850 890 970 6000 2700"
 }
+
+test "a window that's dragged up goes up" {
+  tab = open_tab("/")
+  pull(tab, 1500.0, 1500.0)
+  point(tab, 1500.0, 1700.0)
+  tab.pointer_up()
+  expect tab.value("Head height") == "2300" and tab.value("Opening height") == "1200"
+}
+
+test "Undo can't erase what another tab has done" {
+  (tab, other) = (open_tab("/"), open_tab("/"))
+  tab.press_in("Window W1", "right")
+  expect not tab.is_disabled("Undo")
+  other.press_in("Door D1", "right")
+  expect chain(tab) == "790 1510 1550 890 1260 6000 2700" and tab.is_disabled("Undo")
+}

@@ -56,3 +56,8 @@ test "a plate isn't joined in a doorway" {
   wall = wall_with([door(5550, 890)], length: 8400)
   expect boxes(wall, :bottom_plate) == [(0, 5527, 0, 45), (5527, 8400, 0, 45)]
 }
+
+test "a nogging gives way to a sill trimmer at its level" {
+  high_window = Fixture { ..window(90, 900), shape: :window(2100, 728) }
+  expect boxes(wall_with([high_window], length: 1080), :nogging) == [(90, 517, 1282, 1327)]
+}
