@@ -1,0 +1,83 @@
+// Makes crowded walls from generated values. A Wall that's generated directly seldom has a fixture
+// that fits, so a sketch places each one in relation to the wall and to its neighbour.
+import random
+import ./lintels { Jambs, Lintel, Side }
+import ./wall { Fixture, Height, Rise, Sizes, Wall }
+
+type Kind = door | window | junction
+type Gap = Int where 0 <= it <= 700
+type Across = Int where 50 <= it <= 2600
+type Span = Int where 100 <= it <= 3000
+type Sheet = Int where 300 <= it <= 1400
+type Level = exactly(Rise) | under_plates(Gap) | percent_of_wall(u8)
+
+// Each fixture is placed a short way after the last, so that their frames often meet.
+data Next { kind: Kind, gap: Gap, width: Across, head: Level, height: Level }
+
+data TableRow { span: Span, depth: Side, thickness: Side, grade: Text, jambs: Jambs }
+
+pub data Sketch {
+  nexts: List<Next>,
+  rows: List<TableRow>,
+  height: Height,
+  sizes: Sizes,
+  sheet: Sheet,
+  start: Gap,
+  tail: Gap,
+  shuffle: u8,
+}
+
+pub fn Sketch.lintels(self) -> List<Lintel> {
+  @rows.map(it => Lintel {
+    span: it.span,
+    depth: it.depth,
+    thickness: it.thickness,
+    grade: it.grade,
+    jambs: it.jambs,
+  })
+}
+
+// Its fixtures have different names, and are in no particular order.
+pub fn Sketch.wall(self) -> Wall {
+  var fixtures = List<Fixture>(), x = 0
+  for index, next in @nexts {
+    if x + next.gap + next.width + @tail > 20_000 { break }
+    (name, left) = ("F{index}", x + next.gap)
+    (head, height) = (@rise(next.head), @rise(next.height))
+    fixture = match next.kind {
+      :door => Fixture { name, left, width: next.width, shape: :door(head) }
+      :window => Fixture {
+        name,
+        left,
+        width: next.width,
+        shape: :window(max(head, height), min(head, height)),
+      }
+      :junction => Fixture { name, left, width: next.width, shape: :junction }
+    }
+
+    x = fixture.right()
+    fixtures.push(fixture)
+  }
+
+  var rng = random.new(@shuffle)
+  rng.shuffle(edit fixtures)
+  Wall {
+    name: "Crowded",
+    length: max(x + @tail, 200),
+    height: @height,
+    sizes: @sizes,
+    sheet_width: @sheet,
+    sheet_start: @start,
+    fixtures,
+  }
+}
+
+fn Sketch.rise(self, level: Level) -> Rise {
+  wanted: Int = match level {
+    :exactly(rise) => rise
+    :under_plates(gap) => @height - 2 * @sizes.plate - gap
+    :percent_of_wall(percent) => @height * (Int(percent) % 100) / 100
+  }
+
+  max(wanted, 100)
+}
