@@ -4,10 +4,12 @@ import ./noggings { noggings }
 import ./openings { Opening, fitted, opening_for }
 import ./plates { plates }
 import ./posts { Row }
+import ./promises { has_room, is_hole_of }
 import ./set_out { needs_backing, set_out }
 import ./timber { Timber }
 import ./uprights { is_timber_or_hole, lintel, studwork }
 import ./wall { Fixture, Wall }
+import ./warnings { is_left_out, warnings }
 
 pub data Frame {
   openings: List<Opening>,
@@ -21,14 +23,9 @@ spec fn Frame.is_backed(self, wall: Wall, x: Int) -> Bool {
   every y in wall.stud_bottom()..wall.stud_top() { is_timber_or_hole(@timbers, @openings, x, y) }
 }
 
-spec fn is_hole_of(opening: Opening, fixture: Fixture) -> Bool {
-  is_level = match fixture.shape {
-    :door(head) => opening.head == head and opening.sill == 0
-    :window(head, height) => opening.head == head and opening.sill == head - height
-    :junction => false
-  }
-
-  is_level and opening.left == fixture.left and opening.right == fixture.left + fixture.width
+spec fn Frame.has_framed(self, fixture: Fixture) -> Bool {
+  if fixture.shape == :junction { return @junctions.has(fixture) }
+  any opening in @openings { is_hole_of(opening, fixture) }
 }
 
 pub fn Frame.new(wall: Wall, lintels: [Lintel]) -> Frame {
@@ -44,9 +41,23 @@ pub fn Frame.new(wall: Wall, lintels: [Lintel]) -> Frame {
     if needs_backing(wall, result.openings, result.junctions, x) { result.is_backed(wall, x) }
   }
 
-  // The only holes are those that the builder asked for.
+  // Each fixture that has room is framed, where the builder put it.
+  claim every index in 0..wall.fixtures.size {
+    if has_room(wall, lintels, index) { result.has_framed(wall.fixtures[index]) }
+  }
+
+  // There are no other holes, and no other adjoining walls.
   claim every opening in result.openings {
-    any fixture in wall.fixtures { is_hole_of(opening, fixture) }
+    any index in 0..wall.fixtures.size {
+      is_hole_of(opening, wall.fixtures[index]) and has_room(wall, lintels, index)
+    }
+  }
+
+  claim every junction in result.junctions {
+    junction.shape == :junction
+      and (any index in 0..wall.fixtures.size {
+        wall.fixtures[index] == junction and has_room(wall, lintels, index)
+      })
   }
 
   // Each opening has a lintel, which has no size just when the opening is wider than every row.
@@ -63,4 +74,13 @@ pub fn Frame.new(wall: Wall, lintels: [Lintel]) -> Frame {
     + plates(wall, row, openings)
     + noggings(wall, row, openings, junctions)
   Frame { openings, junctions, row, timbers }
+}
+
+// Whatever counts as room, nothing that the builder entered goes missing without a warning.
+pub proof fn is_framed_or_flagged(wall: Wall, lintels: [Lintel]) {
+  claim if Frame(wall, lintels) returns frame and warnings(wall, lintels) returns found {
+    every fixture in wall.fixtures {
+      frame.has_framed(fixture) or is_left_out(found, fixture.name)
+    }
+  }
 }

@@ -1,5 +1,6 @@
 import ./helpers { door, junction, two_lintels, wall_with, window }
 import ./timber { Role }
+import ./wall { Position }
 
 // Gives each piece's left, right, bottom and top.
 fn boxes(wall: Wall, role: Role) -> List<(Int, Int, Int, Int)> {
@@ -60,4 +61,16 @@ test "a plate isn't joined in a doorway" {
 test "a nogging gives way to a sill trimmer at its level" {
   high_window = Fixture { ..window(90, 900), shape: :window(2100, 728) }
   expect boxes(wall_with([high_window], length: 1080), :nogging) == [(90, 517, 1282, 1327)]
+}
+
+test "a long wall has all of its many fixtures framed, whatever order they were added in" {
+  lefts: List<Position> = [9000, 1000, 5000, 15_000, 3000, 13_000, 7000, 11_000]
+  wall = wall_with(lefts.map(left => window(left, 900)) + [junction(17_000)], length: 18_000)
+  expect boxes(wall, :sill).map(it => it.0) == lefts.map(left => Int(left))
+  expect boxes(wall, :junction_stud).map(it => it.0) == [16_955, 17_090]
+}
+
+test "a thick adjoining wall has a stud in each corner" {
+  wall = wall_with([Fixture { ..junction(500), width: 240 }])
+  expect boxes(wall, :junction_stud) == [(455, 500, 45, 2610), (740, 785, 45, 2610)]
 }

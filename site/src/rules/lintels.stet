@@ -15,6 +15,9 @@ pub fn lintel_for(rows: [Lintel], width: Int) -> Lintel? {
   claim (result is none) == rows.all(row => row.span < width)
   claim if result is some(chosen) { rows.has(chosen) and chosen.span >= width }
   claim if result is some(chosen) { rows.all(row => row.span < width or row.span >= chosen.span) }
+  claim if result is some(chosen) {
+    rows.all(row => row.span != chosen.span or row.depth <= chosen.depth)
+  }
 
   rows.filter(row => row.span >= width).min_by(row => (row.span, -row.depth))
 }

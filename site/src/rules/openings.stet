@@ -1,5 +1,6 @@
 // Works out the frame that each door and window needs, and whether there's room for it.
 import ./lintels { Lintel, lintel_for }
+import ./promises { are_clear, has_room }
 import ./wall { Fixture, Position, Rise, Wall }
 
 // An opening with no size for its lintel still has to leave some room for one.
@@ -53,6 +54,9 @@ pub fn opening_for(wall: Wall, lintels: [Lintel], fixture: Fixture) -> Opening? 
 }
 
 pub fn misfit(wall: Wall, lintels: [Lintel], index: Int) -> Misfit? {
+  require 0 <= index < wall.fixtures.size
+  claim (result is none) == has_room(wall, lintels, index)
+
   fixture = wall.fixtures[index]
   if fixture.right() > wall.length { return :past_end }
   if opening_for(wall, lintels, fixture) is some(opening) {
@@ -75,6 +79,8 @@ pub fn misfit(wall: Wall, lintels: [Lintel], index: Int) -> Misfit? {
 // Two openings need room for one king stud to share, and a wall can't end in a hole. Junctions may
 // overlap, since they can be on opposite faces.
 fn clash(wall: Wall, lintels: [Lintel], a: Fixture, b: Fixture) -> Bool {
+  claim result == not are_clear(wall, lintels, a, b)
+
   stud = wall.sizes.stud
   match (opening_for(wall, lintels, a), opening_for(wall, lintels, b)) {
     (some(first), some(second)) => first.lintel_left() < second.lintel_right() + stud
@@ -86,6 +92,16 @@ fn clash(wall: Wall, lintels: [Lintel], a: Fixture, b: Fixture) -> Bool {
 
 // The fixtures that there's room to frame.
 pub fn fitted(wall: Wall, lintels: [Lintel]) -> List<Fixture> {
+  claim every index in 0..wall.fixtures.size {
+    if has_room(wall, lintels, index) { result.has(wall.fixtures[index]) }
+  }
+
+  claim every fixture in result {
+    any index in 0..wall.fixtures.size {
+      wall.fixtures[index] == fixture and has_room(wall, lintels, index)
+    }
+  }
+
   var fixtures = List<Fixture>()
   for index, fixture in wall.fixtures {
     if misfit(wall, lintels, index) is none { fixtures.push(fixture) }

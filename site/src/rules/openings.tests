@@ -35,3 +35,7 @@ test "an opening that's past the table gets no size, and keeps all the room abov
   expect opening.lintel is none
   expect (opening.bearing, opening.lintel_top) == (90, 2610)
 }
+
+test "with an empty table, an opening has one jamb a side" {
+  expect opening_for(wall_with([]), [], door(500, 900))?.bearing == 45
+}
