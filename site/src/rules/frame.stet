@@ -3,11 +3,11 @@ import ./lintels { Lintel }
 import ./noggings { noggings }
 import ./openings { Opening, fitted, opening_for }
 import ./plates { plates }
-import ./posts { Row }
-import ./promises { has_room, is_hole_of }
-import ./set_out { needs_backing, set_out }
+import ./posts { Row, has_no_wide_gap }
+import ./promises { has_room, is_hole_of, is_plate_level, is_timber_or_hole, needs_backing }
+import ./set_out { set_out }
 import ./timber { Timber }
-import ./uprights { is_timber_or_hole, lintel, studwork }
+import ./uprights { lintel, studwork }
 import ./wall { Fixture, Wall }
 import ./warnings { is_left_out, warnings }
 
@@ -18,9 +18,9 @@ pub data Frame {
   timbers: List<Timber>,
 }
 
-// Whether there's timber all the way up the line at `x`, from plate to plate, apart from in a hole.
+// Whether there's timber all the way up the line at `x`, apart from in a hole.
 spec fn Frame.is_backed(self, wall: Wall, x: Int) -> Bool {
-  every y in wall.stud_bottom()..wall.stud_top() { is_timber_or_hole(@timbers, @openings, x, y) }
+  every y in 0..wall.height { is_timber_or_hole(@timbers, @openings, x, y) }
 }
 
 spec fn Frame.has_framed(self, fixture: Fixture) -> Bool {
@@ -34,6 +34,21 @@ pub fn Frame.new(wall: Wall, lintels: [Lintel]) -> Frame {
   claim result.row.is_spaced(wall.sizes.spacing)
   claim every x in 0..wall.length {
     if result.row.is_solid_at(x) { result.is_backed(wall, x) }
+  }
+
+  // Said of the timbers alone: no stretch without an upright is wider than the gap between studs.
+  spec widest_gap = wall.sizes.spacing - wall.sizes.stud
+  claim every from in 0..wall.length - widest_gap {
+    any x in from..=from + widest_gap { result.is_backed(wall, x) }
+  }
+
+  // The plates run the whole length of the wall.
+  claim every x in 0..wall.length {
+    every y in 0..wall.height {
+      if is_plate_level(wall, y) {
+        any timber in result.timbers { timber.covers(x, y) }
+      }
+    }
   }
 
   // Every vertical sheet edge has timber behind it.
@@ -73,6 +88,12 @@ pub fn Frame.new(wall: Wall, lintels: [Lintel]) -> Frame {
   timbers = studwork(wall, openings, row.posts)
     + plates(wall, row, openings)
     + noggings(wall, row, openings, junctions)
+  prove every from in 0..wall.length - widest_gap {
+    any x in from..=from + widest_gap { row.is_solid_at(x) }
+  } by {
+    has_no_wide_gap(row, wall.sizes.spacing, from)
+  }
+
   Frame { openings, junctions, row, timbers }
 }
 

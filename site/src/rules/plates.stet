@@ -1,6 +1,7 @@
 // The top and bottom plates, which are joined on a stud if the wall is longer than the timber.
 import ./openings { Opening }
 import ./posts { Row }
+import ./promises { is_plate_level }
 import ./timber { Role, Timber }
 import ./uprights { wall_section }
 import ./wall { Wall }
@@ -11,6 +12,14 @@ const lap = 1200
 const shortest_piece = 600
 
 pub fn plates(wall: Wall, row: Row, openings: [Opening]) -> List<Timber> {
+  claim every x in 0..wall.length {
+    every y in 0..wall.height {
+      if is_plate_level(wall, y) {
+        any timber in result { timber.covers(x, y) }
+      }
+    }
+  }
+
   studs = row.posts.filter(post => post.width() == row.stud)
   centres = studs.map(post => post.left + row.stud / 2)
   joins = choose_joins(wall, openings, centres, [])
@@ -49,15 +58,36 @@ fn lap_at(x: Int, joins_below: [Int]) -> Int {
 }
 
 fn plate(wall: Wall, role: Role, bottom: Int, joins: [Int]) -> List<Timber> {
-  var ends: List<Int> = [0]
-  ends.extend(joins)
-  ends.push(wall.length)
-  List.filled_by(ends.size - 1, i => Timber {
+  claim every x in 0..wall.length {
+    every y in bottom..bottom + wall.sizes.plate {
+      any timber in result { timber.covers(x, y) }
+    }
+  }
+
+  var pieces = List<Timber>(), left = 0
+  for join in joins {
+    invariant every x in 0..left {
+      every y in bottom..bottom + wall.sizes.plate {
+        any timber in pieces { timber.covers(x, y) }
+      }
+    }
+
+    pieces.push(piece(wall, role, bottom, left, join))
+    left = join
+  }
+
+  pieces.push(piece(wall, role, bottom, left, wall.length))
+  pieces
+}
+
+fn piece(wall: Wall, role: Role, bottom: Int, left: Int, right: Int) -> Timber {
+  thickness = wall.sizes.plate
+  Timber {
     role,
-    section: wall_section(wall, wall.sizes.plate),
-    left: ends[i],
-    right: ends[i + 1],
+    section: wall_section(wall, thickness),
+    left,
+    right,
     bottom,
-    top: bottom + wall.sizes.plate,
-  })
+    top: bottom + thickness,
+  }
 }

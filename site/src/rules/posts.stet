@@ -40,6 +40,16 @@ pub spec fn Row.is_spaced(self, spacing: Int) -> Bool {
   every i in 1..@posts.size { @posts[i].left - @posts[i - 1].right + @stud <= spacing }
 }
 
+// In a row that's spaced, a stretch that's wider than the gap between two studs has a post in it.
+pub proof fn has_no_wide_gap(row: Row, spacing: Spacing, from: Int) {
+  require row.is_spaced(spacing) and 0 <= from < row.length
+  claim any x in from..=from + spacing - row.stud { row.is_solid_at(x) }
+
+  if row.posts.find_where(post => post.right > from) is some(next) {
+    prove row.is_solid_at(max(from, row.posts[next].left))
+  }
+}
+
 // It's the same wall, and is still solid wherever it was.
 pub spec fn Row.has_grown_from(self, before: Row) -> Bool {
   @length == before.length
@@ -109,6 +119,8 @@ fn equal_step(distance: Int, spacing: Spacing) -> Int {
 
 // The furthest that two neighbouring studs are apart, centre to centre.
 pub fn Row.widest_centres(self) -> Int {
+  claim @is_spaced(result) and not @is_spaced(result - 1)
+
   var widest_gap = 0
   for i in 1..@posts.size {
     widest_gap = max(widest_gap, @posts[i].left - @posts[i - 1].right)

@@ -3,6 +3,7 @@
 // They share only `lintel_for`, whose own claims say which row it gives.
 import ./lintels { Lintel, lintel_for }
 import ./openings { Opening }
+import ./timber { Timber }
 import ./wall { Fixture, Wall }
 
 pub spec fn under_top_plates(wall: Wall) -> Int {
@@ -66,4 +67,37 @@ pub spec fn has_room(wall: Wall, lintels: [Lintel], index: Int) -> Bool {
     and (every other in 0..wall.fixtures.size {
       other == index or are_clear(wall, lintels, wall.fixtures[index], wall.fixtures[other])
     })
+}
+
+// Whether a sheet's edge has to be fixed here: at a join, at an end of the wall, beside a hole or
+// in a corner.
+pub spec fn needs_backing(wall: Wall, openings: [Opening], junctions: [Fixture], x: Int) -> Bool {
+  x < 15
+    or x >= wall.length - 15
+    or (any join in 0..wall.length { wall.is_sheet_join(join) and join - 15 <= x < join + 15 })
+    or (any opening in openings { is_beside(opening, x) })
+    or (any junction in junctions { is_in_corner(junction, x) })
+}
+
+pub spec fn is_beside(opening: Opening, x: Int) -> Bool {
+  opening.left - 15 <= x < opening.left or opening.right <= x < opening.right + 15
+}
+
+pub spec fn is_in_corner(junction: Fixture, x: Int) -> Bool {
+  right = junction.left + junction.width
+  junction.left - 25 <= x < junction.left or right <= x < right + 25
+}
+
+pub spec fn is_in_hole(opening: Opening, x: Int, y: Int) -> Bool {
+  opening.left <= x < opening.right and opening.sill <= y < opening.head
+}
+
+// Whether a point on the wall's face has timber behind it, or is in a hole and so needs none.
+pub spec fn is_timber_or_hole(timbers: [Timber], openings: [Opening], x: Int, y: Int) -> Bool {
+  (any timber in timbers { timber.covers(x, y) })
+    or (any opening in openings { is_in_hole(opening, x, y) })
+}
+
+pub spec fn is_plate_level(wall: Wall, y: Int) -> Bool {
+  0 <= y < wall.sizes.plate or under_top_plates(wall) <= y < wall.height
 }

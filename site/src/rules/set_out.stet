@@ -2,36 +2,15 @@
 // share them.
 import ./openings { Opening }
 import ./posts { Row }
+import ./promises { is_beside, is_in_corner, needs_backing }
 import ./wall { Fixture, Wall }
 
 // How much timber a sheet gets behind its edge, at the least. A stud that's centred on a join gives
 // each sheet half its thickness, which is never less.
-pub const sheet_bearing = 15
+const sheet_bearing = 15
 
 // How much timber shows beside an adjoining wall, to fix the lining to in the corner.
-pub const corner_bearing = 25
-
-// Whether a sheet's edge has to be fixed here: at a join, at an end of the wall, beside a hole or
-// in a corner.
-pub spec fn needs_backing(wall: Wall, openings: [Opening], junctions: [Fixture], x: Int) -> Bool {
-  x < sheet_bearing
-    or x >= wall.length - sheet_bearing
-    or (any join in 0..wall.length {
-      wall.is_sheet_join(join) and join - sheet_bearing <= x < join + sheet_bearing
-    })
-    or (any opening in openings { is_beside(opening, x) })
-    or (any junction in junctions { is_in_corner(junction, x) })
-}
-
-spec fn is_beside(opening: Opening, x: Int) -> Bool {
-  opening.left - sheet_bearing <= x < opening.left
-    or opening.right <= x < opening.right + sheet_bearing
-}
-
-spec fn is_in_corner(junction: Fixture, x: Int) -> Bool {
-  junction.left - corner_bearing <= x < junction.left
-    or junction.right() <= x < junction.right() + corner_bearing
-}
+const corner_bearing = 25
 
 pub fn set_out(wall: Wall, openings: [Opening], junctions: [Fixture]) -> Row {
   claim result.length == wall.length and result.stud == wall.sizes.stud

@@ -1,6 +1,7 @@
 // Turns posts into pieces of timber, cutting each around the opening that it meets.
 import ./openings { Opening }
 import ./posts { Post, Purpose }
+import ./promises { is_in_hole, is_timber_or_hole }
 import ./timber { Role, Section, Timber }
 import ./wall { Wall }
 
@@ -38,16 +39,6 @@ fn sill(wall: Wall, opening: Opening) -> Timber {
     bottom: opening.sill - wall.sizes.stud,
     top: opening.sill,
   }
-}
-
-// Whether a point on the wall's face has timber behind it, or is in a hole and so needs none.
-pub spec fn is_timber_or_hole(timbers: [Timber], openings: [Opening], x: Int, y: Int) -> Bool {
-  (any timber in timbers { timber.covers(x, y) })
-    or (any opening in openings { is_in_hole(opening, x, y) })
-}
-
-spec fn is_in_hole(opening: Opening, x: Int, y: Int) -> Bool {
-  opening.left <= x < opening.right and opening.sill <= y < opening.head
 }
 
 spec fn interrupts(wall: Wall, opening: Opening, x: Int, y: Int) -> Bool {
