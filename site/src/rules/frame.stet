@@ -4,7 +4,10 @@ import ./noggings { noggings }
 import ./openings { Opening, fitted, opening_for }
 import ./plates { plates }
 import ./posts { Row, has_no_wide_gap }
-import ./promises { has_room, is_hole_of, is_plate_level, is_timber_or_hole, needs_backing }
+import ./promises {
+  has_entered_size, has_room, is_hole_of, is_lintel_of, is_plate_level, is_timber_or_hole,
+  needs_backing,
+}
 import ./set_out { set_out }
 import ./timber { Timber }
 import ./uprights { lintel, studwork }
@@ -75,10 +78,22 @@ pub fn Frame.new(wall: Wall, lintels: [Lintel]) -> Frame {
       })
   }
 
-  // Each opening has a lintel, which has no size just when the opening is wider than every row.
-  claim every opening in result.openings { result.timbers.has(lintel(opening)) }
-  claim every opening in result.openings {
-    (lintel(opening).section is none) == lintels.all(row => row.span < opening.right - opening.left)
+  // Each opening has its lintel, which has no size just when the opening is wider than every row.
+  claim every index, fixture in wall.fixtures {
+    if fixture.shape != :junction and has_room(wall, lintels, index) {
+      any timber in result.timbers {
+        is_lintel_of(wall, lintels, timber, fixture)
+          and (timber.section is none) == lintels.all(row => row.span < fixture.width)
+      }
+    }
+  }
+
+  // No piece has a size that the builder didn't enter for it.
+  claim every timber in result.timbers {
+    has_entered_size(wall, timber)
+      or (any index, fixture in wall.fixtures {
+        is_lintel_of(wall, lintels, timber, fixture) and has_room(wall, lintels, index)
+      })
   }
 
   fixtures = fitted(wall, lintels)
@@ -88,6 +103,12 @@ pub fn Frame.new(wall: Wall, lintels: [Lintel]) -> Frame {
   timbers = studwork(wall, openings, row.posts)
     + plates(wall, row, openings)
     + noggings(wall, row, openings, junctions)
+  prove every index, fixture in wall.fixtures {
+    if has_room(wall, lintels, index) and opening_for(wall, lintels, fixture) is some(opening) {
+      timbers.has(lintel(opening)) and is_lintel_of(wall, lintels, lintel(opening), fixture)
+    }
+  }
+
   prove every from in 0..wall.length - widest_gap {
     any x in from..=from + widest_gap { row.is_solid_at(x) }
   } by {

@@ -1,6 +1,6 @@
 import ./helpers { door, junction, two_lintels, wall_with, window }
 import ./timber { Role }
-import ./wall { Position }
+import ./wall { Position, Sizes }
 
 // Gives each piece's left, right, bottom and top.
 fn boxes(wall: Wall, role: Role) -> List<(Int, Int, Int, Int)> {
@@ -73,4 +73,20 @@ test "a long wall has all of its many fixtures framed, whatever order they were 
 test "a thick adjoining wall has a stud in each corner" {
   wall = wall_with([Fixture { ..junction(500), width: 240 }])
   expect boxes(wall, :junction_stud) == [(455, 500, 45, 2610), (740, 785, 45, 2610)]
+}
+
+test "each part is cut from the size that was entered for it" {
+  sizes = Sizes { depth: 70, stud: 35, plate: 50, grade: "F7" }
+  wall = Wall { ..wall_with([window(80, 900), junction(2000)]), sizes }
+  lintels = [Lintel { span: 900, depth: 150, thickness: 63, grade: "LVL", jambs: 1 }]
+  timbers = Frame(wall, lintels).timbers
+  expect Role.all.all(role => timbers.any(it => it.role == role))
+  for timber in timbers {
+    expect timber.section?.text() == match timber.role {
+      :lintel => "150 × 63 LVL"
+      :top_plate | :bottom_plate => "70 × 50 F7"
+      :packer => "70 × 10 F7"
+      else => "70 × 35 F7"
+    }
+  }
 }

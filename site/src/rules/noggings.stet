@@ -1,6 +1,7 @@
 // The short horizontal pieces between studs: rows of noggings, and blocks to nail other walls to.
 import ./openings { Opening }
 import ./posts { Row }
+import ./promises { has_entered_size }
 import ./timber { Timber }
 import ./uprights { wall_section }
 import ./wall { Fixture, Wall }
@@ -11,8 +12,13 @@ const shortest_piece = 30
 const block_spacing = 900
 
 pub fn noggings(wall: Wall, row: Row, openings: [Opening], junctions: [Fixture]) -> List<Timber> {
+  proved require row.stud == wall.sizes.stud
+  claim every timber in result { has_entered_size(wall, timber) }
+
   var timbers = List<Timber>(), is_raised = false
   for i in 1..row.posts.size {
+    invariant every timber in timbers { has_entered_size(wall, timber) }
+
     (left, right) = (row.posts[i - 1].right, row.posts[i].left)
     if right - left < shortest_piece { continue }
 
@@ -25,6 +31,8 @@ pub fn noggings(wall: Wall, row: Row, openings: [Opening], junctions: [Fixture])
     }
 
     for level in levels(wall, spacing) {
+      invariant every timber in timbers { has_entered_size(wall, timber) }
+
       bottom = if is_raised { level } else { level - row.stud }
       timbers.push(Timber {
         role: if is_junction { :block } else { :nogging },

@@ -18,7 +18,7 @@ pub data Opening {
   // This is none if the table doesn't cover the opening.
   lintel: Lintel?,
   lintel_top: Int,
-} where (is_window or sill == 0) and bearing >= 30
+} where left < right and (is_window or sill == 0) and bearing >= 30
 
 // Why a fixture can't be framed. The wall is then framed as if it weren't there.
 pub type Misfit = past_end | too_high | too_low | clash(other: Text)

@@ -1,7 +1,7 @@
 // The top and bottom plates, which are joined on a stud if the wall is longer than the timber.
 import ./openings { Opening }
 import ./posts { Row }
-import ./promises { is_plate_level }
+import ./promises { has_entered_size, is_plate_level }
 import ./timber { Role, Timber }
 import ./uprights { wall_section }
 import ./wall { Wall }
@@ -12,6 +12,7 @@ const lap = 1200
 const shortest_piece = 600
 
 pub fn plates(wall: Wall, row: Row, openings: [Opening]) -> List<Timber> {
+  claim every timber in result { has_entered_size(wall, timber) }
   claim every x in 0..wall.length {
     every y in 0..wall.height {
       if is_plate_level(wall, y) {
@@ -34,11 +35,26 @@ pub fn plates(wall: Wall, row: Row, openings: [Opening]) -> List<Timber> {
   timbers
 }
 
+// Whether the joins, from left to right, cut a plate into pieces that the timber is long enough
+// for.
+spec fn are_in_reach(wall: Wall, joins: [Int], end: Int) -> Bool {
+  every i in 0..=joins.size {
+    0 < (joins.get(i) else end) - (joins.get(i - 1) else 0) <= wall.sizes.longest_plate
+  }
+}
+
 // Makes each piece as long as it can be, without leaving a stub at the end. It stops short of an
 // opening if it can, since a join in a doorway would have no stud to hold it.
 fn choose_joins(wall: Wall, openings: [Opening], centres: [Int], joins_below: [Int]) -> List<Int> {
+  claim are_in_reach(wall, result, wall.length)
+
   var joins = List<Int>(), start = 0
   while wall.length - start > wall.sizes.longest_plate {
+    invariant start == (joins.last() else 0) and start < wall.length
+    invariant every i in 0..joins.size {
+      0 < joins[i] - (joins.get(i - 1) else 0) <= wall.sizes.longest_plate
+    }
+
     furthest = min(start + wall.sizes.longest_plate, wall.length - lap)
     in_reach = centres.filter(x => start + shortest_piece < x <= furthest)
     start = in_reach.max_by(x => (lap_at(x, joins_below), is_clear(x, openings), x))
@@ -58,6 +74,8 @@ fn lap_at(x: Int, joins_below: [Int]) -> Int {
 }
 
 fn plate(wall: Wall, role: Role, bottom: Int, joins: [Int]) -> List<Timber> {
+  proved require role is :top_plate | :bottom_plate and are_in_reach(wall, joins, wall.length)
+  claim every timber in result { has_entered_size(wall, timber) }
   claim every x in 0..wall.length {
     every y in bottom..bottom + wall.sizes.plate {
       any timber in result { timber.covers(x, y) }
@@ -65,7 +83,8 @@ fn plate(wall: Wall, role: Role, bottom: Int, joins: [Int]) -> List<Timber> {
   }
 
   var pieces = List<Timber>(), left = 0
-  for join in joins {
+  for at, join in joins {
+    invariant left == (joins.get(at - 1) else 0)
     invariant every x in 0..left {
       every y in bottom..bottom + wall.sizes.plate {
         any timber in pieces { timber.covers(x, y) }

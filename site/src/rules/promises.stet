@@ -3,7 +3,7 @@
 // They share only `lintel_for`, whose own claims say which row it gives.
 import ./lintels { Lintel, lintel_for }
 import ./openings { Opening }
-import ./timber { Timber }
+import ./timber { Role, Section, Timber }
 import ./wall { Fixture, Wall }
 
 pub spec fn under_top_plates(wall: Wall) -> Int {
@@ -100,4 +100,57 @@ pub spec fn is_timber_or_hole(timbers: [Timber], openings: [Opening], x: Int, y:
 
 pub spec fn is_plate_level(wall: Wall, y: Int) -> Bool {
   0 <= y < wall.sizes.plate or under_top_plates(wall) <= y < wall.height
+}
+
+spec fn stands_up(role: Role) -> Bool {
+  role is :stud | :king | :junction_stud | :jamb | :sill_stud | :jack | :packer
+}
+
+// The side of a timber's rectangle that its grain runs along.
+pub spec fn drawn_length(timber: Timber) -> Int {
+  if stands_up(timber.role) { timber.top - timber.bottom } else { timber.right - timber.left }
+}
+
+spec fn drawn_thickness(timber: Timber) -> Int {
+  if stands_up(timber.role) { timber.right - timber.left } else { timber.top - timber.bottom }
+}
+
+// Whether a piece has the size that the builder entered for its part, both as it's drawn and as
+// it's listed. A lintel's size comes from the table instead.
+pub spec fn has_entered_size(wall: Wall, timber: Timber) -> Bool {
+  (sizes, thickness) = (wall.sizes, drawn_thickness(timber))
+  suits_its_part = match timber.role {
+    :lintel => false
+    :top_plate | :bottom_plate =>
+      thickness == sizes.plate and drawn_length(timber) <= sizes.longest_plate
+    :packer => 0 < thickness < sizes.stud
+    else => thickness == sizes.stud
+  }
+
+  suits_its_part
+    and drawn_length(timber) > 0
+    and timber.section is some(section)
+    and is_section(section, sizes.depth, thickness, sizes.grade)
+}
+
+spec fn is_section(section: Section, depth: Int, thickness: Int, grade: Str) -> Bool {
+  section.depth == depth and section.thickness == thickness and section.grade == grade
+}
+
+// A lintel sits at the head, and runs over the jambs. It has its row's size, or if no row covers
+// the opening, it has none and reaches the top plates.
+pub spec fn is_lintel_of(wall: Wall, lintels: [Lintel], timber: Timber, fixture: Fixture) -> Bool {
+  has_its_size = match lintel_for(lintels, fixture.width) {
+    some(row) => timber.top - timber.bottom == row.depth
+      and timber.section is some(section)
+      and is_section(section, row.depth, row.thickness, row.grade)
+    none => timber.section is none and timber.top == under_top_plates(wall)
+  }
+
+  has_its_size
+    and fixture.shape != :junction
+    and timber.role == :lintel
+    and timber.bottom == hole_levels(fixture).1
+    and timber.left == fixture.left - jambs_width(wall, lintels, fixture)
+    and timber.right == fixture.left + fixture.width + jambs_width(wall, lintels, fixture)
 }
