@@ -23,3 +23,12 @@ test "timbers share a line only if their part, size and length all match" {
 }
 
 expect cutting_list([]) == []
+
+test "a piece that's shorter than it's thick is still cut along its grain" {
+  lines = cutting_list([
+    upright(:jack, pine, 0, 55),
+    Timber { role: :nogging, section: pine, left: 45, right: 75, bottom: 1000, top: 1045 },
+  ])
+
+  expect lines.map(it => it.cut.length) == [10, 30]
+}
