@@ -44,3 +44,26 @@ test "the list for all walls adds up their timbers" {
   ]
   expect tab.texts(css(".totals li"))[0] == "90 × 45 MGP10 143.5 m"
 }
+
+test "the list for all walls has the last of many, and that wall's warnings" {
+  tab = open_tab("/")
+  tab.click("Job")
+  tab.click("Start a new job")
+  for _ in 0..11 { tab.click("Add wall") }
+
+  enter(tab, "Length", "1500")
+  tab.click("Add door")
+  tab.click("All walls")
+  expect rows(tab)[..4] == [
+    "1|Bottom plate|90 × 45 MGP10|3600|11",
+    "2|Bottom plate|90 × 45 MGP10|1500|1",
+    "3|Top plate|90 × 45 MGP10|3600|22",
+    "4|Top plate|90 × 45 MGP10|1500|2",
+  ]
+  expect tab.has_text(css(".whole-job .alert"), "Wall 12: D1 is 890 wide")
+
+  // A bare wall has 3 plates, 7 studs and 6 noggings.
+  last_wall = tab.count(css("#board .timber"))
+  expect tab.texts(css(".whole-job > .muted"))[0]
+    .starts_with("{11 * 16 + last_wall} pieces for 12 walls.")
+}

@@ -1,6 +1,9 @@
 // A set of walls with the lintel table that they share. This is what's saved.
 import json { Json }
+import ./cutting { Cut, Line, cutting_list }
+import ./frame { Frame }
 import ./lintels { Lintel }
+import ./timber { Timber }
 import ./wall { Fixture, Sizes, Wall }
 
 pub data Job {
@@ -12,6 +15,48 @@ pub data Job {
 } where walls.size > 0
 
 pub Job is Json
+
+pub fn Job.frames(self) -> List<Frame> {
+  claim result.size == @walls.size
+  claim every index, wall in @walls { result[index] == Frame(wall, @lintels) }
+
+  @walls.map(wall => Frame(wall, @lintels))
+}
+
+// One cutting list for all the walls together.
+pub fn Job.lines(self) -> List<Line> {
+  // Every timber of every wall has a line, and only one.
+  claim every frame in @frames() {
+    every timber in frame.timbers { result.any(line => line.cut.makes(timber)) }
+  }
+
+  claim every i in 0..result.size {
+    every j in 0..i { result[i].cut != result[j].cut }
+  }
+
+  // A line's quantity is what the walls need between them.
+  claim every line in result {
+    line.quantity > 0
+      and line.quantity == @frames().sum(frame => frame.timbers.count(it => line.cut.makes(it)))
+  }
+
+  frames = @frames()
+  var timbers = List<Timber>()
+  for at, frame in frames {
+    invariant every done in frames[..at] {
+      every timber in done.timbers { timbers.has(timber) }
+    }
+
+    invariant every cut: Cut {
+      timbers.count(it => cut.makes(it))
+        == frames[..at].sum(done => done.timbers.count(it => cut.makes(it)))
+    }
+
+    timbers.extend(frame.timbers)
+  }
+
+  cutting_list(timbers)
+}
 
 pub fn blank_job() -> Job {
   Job { name: "New job", walls: [Wall { name: "Wall 1", length: 3600, height: 2440 }], lintels: [] }
