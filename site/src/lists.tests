@@ -77,6 +77,21 @@ test "each plate has a mark for every upright that's nailed to it" {
     == "0X 90T 645K 690J 735J 1178S 1734S 2290J 2335J 2380K 2767X 3155T 3270T 3578X 3750K 3795J 4730J 4775K 5365X 5955X"
 }
 
+test "a packer is marked, and a mark where two strips meet is on just the second" {
+  tab = open_tab("/")
+  tab.click("Job")
+  tab.click("Start a new job")
+  enter(tab, "Length", "3200")
+  tab.click("Add door")
+  enter(tab, "Opening width", "2890")
+  enter(tab, "From left end", "110")
+  tab.click("Plate marks")
+  expect marks_on(tab, "bottom") == "0X 45P 65J 3000J 3045K 3155X"
+  expect tab.texts(css(`[aria-label="Marks from 3000 to 3200"] .plate-bottom .figure`))
+    == ["3000", "3045", "3155"]
+  expect tab.count(css(`.plate-top .mark-packer[x="45"][width="20"]`)) == 1
+}
+
 test "the notes say where plates are joined, met and cut out" {
   tab = open_tab("/")
   enter(tab, "Longest plate", "4200")

@@ -102,7 +102,7 @@ pub spec fn is_plate_level(wall: Wall, y: Int) -> Bool {
   0 <= y < wall.sizes.plate or under_top_plates(wall) <= y < wall.height
 }
 
-spec fn stands_up(role: Role) -> Bool {
+pub spec fn stands_up(role: Role) -> Bool {
   role is :stud | :king | :junction_stud | :jamb | :sill_stud | :jack | :packer
 }
 

@@ -1,10 +1,9 @@
 // The two plates laid side by side, as they are to be marked, in lengths that fit across a page.
 import ../rules/frame { Frame }
-import ../rules/marks { Mark, Plate, marks, spread }
+import ../rules/marks { Mark, Plate, Strip, spread, strip_length, strips }
 import ../rules/timber { Role }
 import ../rules/wall { Wall }
 
-const strip_length = 3000
 const plate_height = 76
 const label_room = 50
 
@@ -14,7 +13,7 @@ pub view Strips(wall: Wall, frame: Frame) {
       "Hook your tape over the left end. Square a line at each number, and stand the timber to the right of it."
     </p>
     <div class="rolls">
-      for from in 0..wall.length by strip_length { <Strip wall={wall} frame={frame} from={from}/> }
+      for strip in strips(wall, frame.timbers) key strip.from { <BothPlates strip={strip}/> }
     </div>
     <p class="letters">
       for role in Role.all {
@@ -56,21 +55,14 @@ fn notes(wall: Wall, frame: Frame) -> List<Text> {
   found
 }
 
-view Strip(wall: Wall, frame: Frame, from: Int) {
-  live to = min(from + strip_length, wall.length)
-
+view BothPlates(strip: Strip) {
   <svg
-    viewBox="{from - 200} -260 {strip_length + 280} 520"
+    viewBox="{strip.from - 200} -260 {strip_length + 280} 520"
     role="img"
-    aria-label="Marks from {from} to {@to}"
+    aria-label="Marks from {strip.from} to {strip.to}"
   >
     for plate in Plate.all {
-      <PlateMarks
-        plate={plate}
-        shown={marks(wall, frame.timbers, plate).filter(mark => from <= mark.at < @to)}
-        from={from}
-        to={@to}
-      />
+      <PlateMarks plate={plate} shown={strip.marks_on(plate)} from={strip.from} to={strip.to}/>
     }
   </svg>
 }
