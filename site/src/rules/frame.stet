@@ -5,8 +5,8 @@ import ./openings { Opening, fitted, opening_for }
 import ./plates { plates }
 import ./posts { Row, has_no_wide_gap }
 import ./promises {
-  has_entered_size, has_room, is_hole_of, is_lintel_of, is_plate_level, is_timber_or_hole,
-  needs_backing,
+  has_entered_size, has_room, is_bridged, is_hole_of, is_lintel_of, is_plate_level,
+  is_timber_or_hole, needs_backing,
 }
 import ./set_out { set_out }
 import ./timber { Timber }
@@ -57,6 +57,12 @@ pub fn Frame.new(wall: Wall, lintels: [Lintel]) -> Frame {
   // Every vertical sheet edge has timber behind it.
   claim every x in 0..wall.length {
     if needs_backing(wall, result.openings, result.junctions, x) { result.is_backed(wall, x) }
+  }
+
+  // No bay that's 30 or more wide is clear for more than the nogging spacing.
+  claim every i in 1..result.row.posts.size {
+    (left, right) = (result.row.posts[i - 1].right, result.row.posts[i].left)
+    right - left < 30 or is_bridged(wall, result.timbers, result.openings, left, right)
   }
 
   // Each fixture that has room is framed, where the builder put it.

@@ -1,65 +1,144 @@
 // The short horizontal pieces between studs: rows of noggings, and blocks to nail other walls to.
 import ./openings { Opening }
 import ./posts { Row }
-import ./promises { has_entered_size }
+import ./promises { has_entered_size, under_top_plates }
 import ./timber { Timber }
 import ./uprights { wall_section }
-import ./wall { Fixture, Wall }
+import ./wall { Fixture, NoggingSpacing, Wall }
 
 // A shorter piece would split when it was nailed.
 const shortest_piece = 30
 
 const block_spacing = 900
 
+// The gap between two posts.
+data Bay { left: Int, right: Int, is_junction: Bool, is_raised: Bool } where left < right
+
+// Whether the stretch of a bay that starts `from` this height, and is taller than the nogging
+// spacing, meets one of the timbers or an opening's frame.
+spec fn is_interrupted(
+  wall: Wall,
+  timbers: [Timber],
+  openings: [Opening],
+  left: Int,
+  right: Int,
+  from: Int,
+) -> Bool {
+  to = from + wall.sizes.nogging_spacing
+  (any it in timbers {
+    it.left == left and it.right == right and it.bottom <= to and from < it.top
+  })
+    or (any it in openings {
+      it.left <= left
+        and right <= it.right
+        and it.sill - wall.sizes.stud <= to
+        and from < it.lintel_top
+    })
+}
+
+pub spec fn is_nogged(
+  wall: Wall,
+  timbers: [Timber],
+  openings: [Opening],
+  left: Int,
+  right: Int,
+) -> Bool {
+  every from in wall.sizes.plate..under_top_plates(wall) - wall.sizes.nogging_spacing {
+    is_interrupted(wall, timbers, openings, left, right, from)
+  }
+}
+
 pub fn noggings(wall: Wall, row: Row, openings: [Opening], junctions: [Fixture]) -> List<Timber> {
-  proved require row.stud == wall.sizes.stud
   claim every timber in result { has_entered_size(wall, timber) }
+  claim every i in 1..row.posts.size {
+    (left, right) = (row.posts[i - 1].right, row.posts[i].left)
+    right - left < 30 or is_nogged(wall, result, openings, left, right)
+  }
 
   var timbers = List<Timber>(), is_raised = false
   for i in 1..row.posts.size {
     invariant every timber in timbers { has_entered_size(wall, timber) }
+    invariant every done in 1..i {
+      (from, to) = (row.posts[done - 1].right, row.posts[done].left)
+      to - from < 30 or is_nogged(wall, timbers, openings, from, to)
+    }
 
     (left, right) = (row.posts[i - 1].right, row.posts[i].left)
     if right - left < shortest_piece { continue }
 
-    // Every second nogging is raised by its thickness, so that each can be nailed through its ends.
     is_junction = junctions.any(junction => junction.left < right and left < junction.right())
-    spacing = if is_junction {
-      min(block_spacing, wall.sizes.nogging_spacing)
-    } else {
-      wall.sizes.nogging_spacing
-    }
-
-    for level in levels(wall, spacing) {
-      invariant every timber in timbers { has_entered_size(wall, timber) }
-
-      bottom = if is_raised { level } else { level - row.stud }
-      timbers.push(Timber {
-        role: if is_junction { :block } else { :nogging },
-        section: wall_section(wall, row.stud),
-        left,
-        right,
-        bottom,
-        top: bottom + row.stud,
-      })
-    }
-
+    timbers.append(pieces(wall, openings, Bay { left, right, is_junction, is_raised }))
     is_raised = not is_raised
   }
 
-  timbers.filter(timber => not openings.any(opening => is_in_the_way(timber, opening, row.stud)))
+  timbers
+}
+
+fn pieces(wall: Wall, openings: [Opening], bay: Bay) -> List<Timber> {
+  claim every timber in result { has_entered_size(wall, timber) }
+  claim is_nogged(wall, result, openings, bay.left, bay.right)
+
+  entered = wall.sizes.nogging_spacing
+  spacing: NoggingSpacing = if bay.is_junction { min(block_spacing, entered) } else { entered }
+  opening = openings.first_where(it => it.left <= bay.left and bay.right <= it.right)
+  heights = levels(wall, spacing)
+
+  var timbers = List<Timber>()
+  for at, level in heights {
+    invariant every timber in timbers { has_entered_size(wall, timber) }
+    invariant every from in wall.sizes.plate..under_top_plates(wall) - entered {
+      if at > 0 and from < held_to(wall, opening, heights[at - 1], bay.is_raised) {
+        is_interrupted(wall, timbers, openings, bay.left, bay.right, from)
+      }
+    }
+
+    bottom = bottom_at(wall, opening, level, bay.is_raised) else continue
+    timbers.push(Timber {
+      role: if bay.is_junction { :block } else { :nogging },
+      section: wall_section(wall, wall.sizes.stud),
+      left: bay.left,
+      right: bay.right,
+      bottom,
+      top: bottom + wall.sizes.stud,
+    })
+  }
+
+  timbers
+}
+
+// Where the piece for a level goes, unless an opening's frame holds the studs there instead.
+fn bottom_at(wall: Wall, opening: Opening?, level: Int, is_raised: Bool) -> Int? {
+  // Every second piece is raised by its thickness, so that each can be nailed through its ends.
+  stud = wall.sizes.stud
+  staggered = if is_raised { level } else { level - stud }
+  framed = opening else return staggered
+  (under, over) = (framed.sill - stud, framed.lintel_top)
+  if staggered + stud <= under or over <= staggered { return staggered }
+
+  // If only the stagger puts it in the way, and the opening's frame is too far from the plate to
+  // stand in for it, it changes sides.
+  (bottom, top, spacing) = (wall.stud_bottom(), wall.stud_top(), wall.sizes.nogging_spacing)
+  if level <= bottom + spacing < under { return level - stud }
+  if over < top - spacing <= level { return level }
+  none
+}
+
+// The top of whatever holds the studs at a level.
+spec fn held_to(wall: Wall, opening: Opening?, level: Int, is_raised: Bool) -> Int {
+  match bottom_at(wall, opening, level, is_raised) {
+    some(bottom) => bottom + wall.sizes.stud
+    none => opening?.lintel_top else level
+  }
 }
 
 // Divides the studs' height evenly. A piece sits just above or just below each level.
-fn levels(wall: Wall, spacing: Int) -> List<Int> {
+fn levels(wall: Wall, spacing: NoggingSpacing) -> List<Int> {
+  claim every i in 0..=result.size {
+    (result.get(i) else under_top_plates(wall)) - (result.get(i - 1) else wall.sizes.plate)
+      <= spacing
+  }
+
   height = wall.stud_top() - wall.stud_bottom()
   parts = height.ceil_div(spacing)
   List.filled_by(parts - 1, i => wall.stud_bottom() + height * (i + 1) / parts)
-}
-
-fn is_in_the_way(timber: Timber, opening: Opening, stud: Int) -> Bool {
-  timber.left < opening.right
-    and opening.left < timber.right
-    and timber.bottom < opening.lintel_top
-    and opening.sill - stud < timber.top
 }

@@ -154,3 +154,23 @@ pub spec fn is_lintel_of(wall: Wall, lintels: [Lintel], timber: Timber, fixture:
     and timber.left == fixture.left - jambs_width(wall, lintels, fixture)
     and timber.right == fixture.left + fixture.width + jambs_width(wall, lintels, fixture)
 }
+
+// Whether every stretch of the bay that's taller than the nogging spacing has a timber across it,
+// or runs into a hole.
+pub spec fn is_bridged(
+  wall: Wall,
+  timbers: [Timber],
+  openings: [Opening],
+  left: Int,
+  right: Int,
+) -> Bool {
+  every from in wall.sizes.plate..under_top_plates(wall) - wall.sizes.nogging_spacing {
+    to = from + wall.sizes.nogging_spacing
+    (any it in timbers {
+      it.left <= left and right <= it.right and it.bottom <= to and from < it.top
+    })
+      or (any it in openings {
+        it.left <= left and right <= it.right and it.sill <= to and from < it.head
+      })
+  }
+}

@@ -62,6 +62,10 @@ pub fn studwork(wall: Wall, openings: [Opening], posts: [Post]) -> List<Timber> 
   proved require every post in posts { post.width() <= wall.sizes.stud }
   claim every post in posts { is_whole(wall, result, openings, post) }
   claim every opening in openings { result.has(lintel(opening)) }
+  claim every opening in openings {
+    if opening.is_window { result.has(sill(wall, opening)) }
+  }
+
   claim every timber in result { is_accounted_for(wall, openings, timber) }
 
   var timbers = lintels_and_sills(wall, openings)
