@@ -32,6 +32,9 @@ spec fn Frame.has_framed(self, fixture: Fixture) -> Bool {
 }
 
 pub fn Frame.new(wall: Wall, lintels: [Lintel]) -> Frame {
+  claim terminates
+  claim never panics
+
   // The posts are never further apart than the spacing, and each is really there at every height.
   claim result.row.length == wall.length and result.row.stud == wall.sizes.stud
   claim result.row.is_spaced(wall.sizes.spacing)

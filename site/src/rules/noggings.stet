@@ -133,6 +133,7 @@ spec fn held_to(wall: Wall, opening: Opening?, level: Int, is_raised: Bool) -> I
 
 // Divides the studs' height evenly. A piece sits just above or just below each level.
 fn levels(wall: Wall, spacing: NoggingSpacing) -> List<Int> {
+  claim every level in result { 0 <= level <= wall.height }
   claim every i in 0..=result.size {
     (result.get(i) else under_top_plates(wall)) - (result.get(i - 1) else wall.sizes.plate)
       <= spacing

@@ -18,7 +18,11 @@ pub data Opening {
   // This is none if the table doesn't cover the opening.
   lintel: Lintel?,
   lintel_top: Int,
-} where left < right and (is_window or sill == 0) and bearing >= 30
+}
+  where left < right <= 40_000
+    and (is_window or sill == 0)
+    and 30 <= bearing <= 360
+    and -6000 <= sill < head < lintel_top <= 7000
 
 // Why a fixture can't be framed. The wall is then framed as if it weren't there.
 pub type Misfit = past_end | too_high | too_low | clash(other: Text)

@@ -1,6 +1,6 @@
 // The top and bottom plates, which are joined on a stud if the wall is longer than the timber.
 import ./openings { Opening }
-import ./posts { Row }
+import ./posts { Row, has_next_stud }
 import ./promises { has_entered_size, is_plate_level }
 import ./timber { Role, Timber }
 import ./uprights { wall_section }
@@ -12,6 +12,7 @@ const lap = 1200
 const shortest_piece = 600
 
 pub fn plates(wall: Wall, row: Row, openings: [Opening]) -> List<Timber> {
+  proved require row.length == wall.length and row.is_spaced(wall.sizes.spacing)
   claim every timber in result { has_entered_size(wall, timber) }
   claim every x in 0..wall.length {
     every y in 0..wall.height {
@@ -23,6 +24,12 @@ pub fn plates(wall: Wall, row: Row, openings: [Opening]) -> List<Timber> {
 
   studs = row.posts.filter(post => post.width() == row.stud)
   centres = studs.map(post => post.left + row.stud / 2)
+  prove every x in 0..wall.length - row.stud {
+    any centre in centres { x < centre <= x + wall.sizes.spacing }
+  } by {
+    has_next_stud(row, wall.sizes.spacing, x)
+  }
+
   joins = choose_joins(wall, openings, centres, [])
 
   var timbers =
@@ -46,7 +53,13 @@ spec fn are_in_reach(wall: Wall, joins: [Int], end: Int) -> Bool {
 // Makes each piece as long as it can be, without leaving a stub at the end. It stops short of an
 // opening if it can, since a join in a doorway would have no stud to hold it.
 fn choose_joins(wall: Wall, openings: [Opening], centres: [Int], joins_below: [Int]) -> List<Int> {
+  proved require every x in 0..wall.length - lap {
+    any centre in centres { x < centre <= x + wall.sizes.spacing }
+  }
+
+  proved require every join in joins_below { 0 < join < wall.length }
   claim are_in_reach(wall, result, wall.length)
+  claim every join in result { 0 < join < wall.length }
 
   var joins = List<Int>(), start = 0
   while wall.length - start > wall.sizes.longest_plate {
@@ -56,6 +69,7 @@ fn choose_joins(wall: Wall, openings: [Opening], centres: [Int], joins_below: [I
     }
 
     furthest = min(start + wall.sizes.longest_plate, wall.length - lap)
+    prove any centre in centres { start + shortest_piece < centre <= furthest }
     in_reach = centres.filter(x => start + shortest_piece < x <= furthest)
     start = in_reach.max_by(x => (lap_at(x, joins_below), is_clear(x, openings), x))
       else panic("a plate always spans a bay")

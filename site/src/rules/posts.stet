@@ -21,6 +21,8 @@ pub type Row {
   claim every post in @posts { post.width() <= @stud }
   // The posts are in order, and none overlaps another.
   claim every i in 1..@posts.size { @posts[i - 1].right <= @posts[i].left }
+  // Packers are never side by side.
+  claim every i in 1..@posts.size { @posts[i - 1].width() == @stud or @posts[i].width() == @stud }
   // A gap has a whole stud on each side, so a thin packer never does a stud's job.
   claim every i in 1..@posts.size {
     if @posts[i - 1].right < @posts[i].left {
@@ -48,6 +50,24 @@ pub proof fn has_no_wide_gap(row: Row, spacing: Spacing, from: Int) {
 
   if row.posts.find_where(post => post.right > from) is some(next) {
     prove row.is_solid_at(max(from, row.posts[next].left))
+  }
+}
+
+// In a row that's spaced, the middle of the next whole stud is never more than the spacing away.
+pub proof fn has_next_stud(row: Row, spacing: Spacing, x: Int) {
+  require row.is_spaced(spacing) and 0 <= x < row.length - row.stud
+  claim any post in row.posts {
+    post.width() == row.stud and x < post.left + row.stud / 2 <= x + spacing
+  }
+
+  if row.posts.find_where(post => post.left + row.stud / 2 > x) is some(next) {
+    spec stud = if row.posts[next].width() == row.stud {
+      row.posts[next]
+    } else {
+      row.posts[next + 1]
+    }
+
+    prove stud.width() == row.stud and x < stud.left + row.stud / 2 <= x + spacing
   }
 }
 
@@ -101,6 +121,8 @@ pub fn Row.fill(edit self, spacing: Spacing) {
 
   var next = 1
   while next < @posts.size {
+    decreases @length - @posts[next - 1].right
+
     centres = @posts[next].left - @posts[next - 1].right + @stud
     if centres > spacing {
       right = @posts[next - 1].right + equal_step(centres, spacing)

@@ -28,6 +28,9 @@ spec fn has_problem(wall: Wall, lintels: [Lintel], index: Int, problem: Problem)
 }
 
 pub fn warnings(wall: Wall, lintels: [Lintel]) -> List<Warning> {
+  claim terminates
+  claim never panics
+
   // Every door or window that's wider than the table covers is flagged.
   claim every fixture in wall.fixtures {
     if fixture.shape != :junction and lintels.all(row => row.span < fixture.width) {
