@@ -5,7 +5,7 @@ import ./openings { Opening, fitted, opening_for }
 import ./plates { plates }
 import ./posts { Row, has_no_wide_gap }
 import ./promises {
-  has_entered_size, has_room, is_bridged, is_hole_of, is_lintel_of, is_plate_level,
+  has_entered_size, has_room, is_between_ends, is_bridged, is_hole_of, is_lintel_of, is_plate_level,
   is_timber_or_hole, needs_backing,
 }
 import ./set_out { set_out }
@@ -69,21 +69,21 @@ pub fn Frame.new(wall: Wall, lintels: [Lintel]) -> Frame {
   }
 
   // Each fixture that has room is framed, where the builder put it.
-  claim every index in 0..wall.fixtures.size {
-    if has_room(wall, lintels, index) { result.has_framed(wall.fixtures[index]) }
+  claim every index, fixture in wall.fixtures {
+    if has_room(wall, lintels, index) { result.has_framed(fixture) }
   }
 
   // There are no other holes, and no other adjoining walls.
   claim every opening in result.openings {
-    any index in 0..wall.fixtures.size {
-      is_hole_of(opening, wall.fixtures[index]) and has_room(wall, lintels, index)
+    any index, fixture in wall.fixtures {
+      is_hole_of(opening, fixture) and has_room(wall, lintels, index)
     }
   }
 
   claim every junction in result.junctions {
     junction.shape == :junction
-      and (any index in 0..wall.fixtures.size {
-        wall.fixtures[index] == junction and has_room(wall, lintels, index)
+      and (any index, fixture in wall.fixtures {
+        fixture == junction and has_room(wall, lintels, index)
       })
   }
 
@@ -104,6 +104,9 @@ pub fn Frame.new(wall: Wall, lintels: [Lintel]) -> Frame {
         is_lintel_of(wall, lintels, timber, fixture) and has_room(wall, lintels, index)
       })
   }
+
+  // Nothing sticks out past an end of the wall, where it would be on no strip of marks.
+  claim every timber in result.timbers { is_between_ends(wall, timber) }
 
   fixtures = fitted(wall, lintels)
   openings = fixtures.filter_map(fixture => opening_for(wall, lintels, fixture))

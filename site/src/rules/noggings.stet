@@ -1,7 +1,7 @@
 // The short horizontal pieces between studs: rows of noggings, and blocks to nail other walls to.
 import ./openings { Opening }
 import ./posts { Row }
-import ./promises { has_entered_size, under_top_plates }
+import ./promises { has_entered_size, is_between_ends, under_top_plates }
 import ./timber { Timber }
 import ./uprights { wall_section }
 import ./wall { Fixture, NoggingSpacing, Wall }
@@ -12,7 +12,7 @@ const shortest_piece = 30
 const block_spacing = 900
 
 // The gap between two posts.
-data Bay { left: Int, right: Int, is_junction: Bool, is_raised: Bool } where left < right
+data Bay { left: Int, right: Int, is_junction: Bool, is_raised: Bool } where 0 <= left < right
 
 // Whether the stretch of a bay that starts `from` this height, and is taller than the nogging
 // spacing, meets one of the timbers or an opening's frame.
@@ -49,7 +49,11 @@ pub spec fn is_nogged(
 }
 
 pub fn noggings(wall: Wall, row: Row, openings: [Opening], junctions: [Fixture]) -> List<Timber> {
-  claim every timber in result { has_entered_size(wall, timber) }
+  proved require row.length == wall.length
+  claim every timber in result {
+    has_entered_size(wall, timber) and is_between_ends(wall, timber)
+  }
+
   claim every i in 1..row.posts.size {
     (left, right) = (row.posts[i - 1].right, row.posts[i].left)
     right - left < 30 or is_nogged(wall, result, openings, left, right)
@@ -57,7 +61,10 @@ pub fn noggings(wall: Wall, row: Row, openings: [Opening], junctions: [Fixture])
 
   var timbers = List<Timber>(), is_raised = false
   for i in 1..row.posts.size {
-    invariant every timber in timbers { has_entered_size(wall, timber) }
+    invariant every timber in timbers {
+      has_entered_size(wall, timber) and is_between_ends(wall, timber)
+    }
+
     invariant every done in 1..i {
       (from, to) = (row.posts[done - 1].right, row.posts[done].left)
       to - from < 30 or is_nogged(wall, timbers, openings, from, to)
@@ -75,7 +82,11 @@ pub fn noggings(wall: Wall, row: Row, openings: [Opening], junctions: [Fixture])
 }
 
 fn pieces(wall: Wall, openings: [Opening], bay: Bay) -> List<Timber> {
-  claim every timber in result { has_entered_size(wall, timber) }
+  proved require bay.right <= wall.length
+  claim every timber in result {
+    has_entered_size(wall, timber) and is_between_ends(wall, timber)
+  }
+
   claim is_nogged(wall, result, openings, bay.left, bay.right)
 
   entered = wall.sizes.nogging_spacing
@@ -85,7 +96,10 @@ fn pieces(wall: Wall, openings: [Opening], bay: Bay) -> List<Timber> {
 
   var timbers = List<Timber>()
   for at, level in heights {
-    invariant every timber in timbers { has_entered_size(wall, timber) }
+    invariant every timber in timbers {
+      has_entered_size(wall, timber) and is_between_ends(wall, timber)
+    }
+
     invariant every from in wall.sizes.plate..under_top_plates(wall) - entered {
       if at > 0 and from < held_to(wall, opening, heights[at - 1], bay.is_raised) {
         is_interrupted(wall, timbers, openings, bay.left, bay.right, from)

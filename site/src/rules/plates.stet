@@ -1,7 +1,7 @@
 // The top and bottom plates, which are joined on a stud if the wall is longer than the timber.
 import ./openings { Opening }
 import ./posts { Row, has_next_stud }
-import ./promises { has_entered_size, is_plate_level }
+import ./promises { has_entered_size, is_between_ends, is_plate_level }
 import ./timber { Role, Timber }
 import ./uprights { wall_section }
 import ./wall { Wall }
@@ -13,7 +13,10 @@ const shortest_piece = 600
 
 pub fn plates(wall: Wall, row: Row, openings: [Opening]) -> List<Timber> {
   proved require row.length == wall.length and row.is_spaced(wall.sizes.spacing)
-  claim every timber in result { has_entered_size(wall, timber) }
+  claim every timber in result {
+    has_entered_size(wall, timber) and is_between_ends(wall, timber)
+  }
+
   claim every x in 0..wall.length {
     every y in 0..wall.height {
       if is_plate_level(wall, y) {
@@ -89,7 +92,11 @@ fn lap_at(x: Int, joins_below: [Int]) -> Int {
 
 fn plate(wall: Wall, role: Role, bottom: Int, joins: [Int]) -> List<Timber> {
   proved require role is :top_plate | :bottom_plate and are_in_reach(wall, joins, wall.length)
-  claim every timber in result { has_entered_size(wall, timber) }
+  proved require every join in joins { 0 < join < wall.length }
+  claim every timber in result {
+    has_entered_size(wall, timber) and is_between_ends(wall, timber)
+  }
+
   claim every x in 0..wall.length {
     every y in bottom..bottom + wall.sizes.plate {
       any timber in result { timber.covers(x, y) }

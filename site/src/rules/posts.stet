@@ -18,7 +18,7 @@ pub type Row {
   // The wall starts and ends with a whole stud.
   claim @posts.size >= 2 and @posts[0].left == 0 and @posts[@posts.size - 1].right == @length
   claim @posts[0].width() == @stud and @posts[@posts.size - 1].width() == @stud
-  claim every post in @posts { post.width() <= @stud }
+  claim every post in @posts { post.width() <= @stud and post.right <= @length }
   // The posts are in order, and none overlaps another.
   claim every i in 1..@posts.size { @posts[i - 1].right <= @posts[i].left }
   // Packers are never side by side.

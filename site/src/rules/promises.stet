@@ -115,6 +115,10 @@ spec fn drawn_thickness(timber: Timber) -> Int {
   if stands_up(timber.role) { timber.right - timber.left } else { timber.top - timber.bottom }
 }
 
+pub spec fn is_between_ends(wall: Wall, timber: Timber) -> Bool {
+  0 <= timber.left < timber.right <= wall.length
+}
+
 // Whether a piece has the size that the builder entered for its part, both as it's drawn and as
 // it's listed. A lintel's size comes from the table instead.
 pub spec fn has_entered_size(wall: Wall, timber: Timber) -> Bool {

@@ -1,7 +1,7 @@
 // Turns posts into pieces of timber, cutting each around the opening that it meets.
 import ./openings { Opening }
 import ./posts { Post, Purpose }
-import ./promises { has_entered_size, is_in_hole, is_timber_or_hole }
+import ./promises { has_entered_size, is_between_ends, is_in_hole, is_timber_or_hole }
 import ./timber { Role, Section, Timber }
 import ./wall { Wall }
 
@@ -54,12 +54,17 @@ spec fn is_whole(wall: Wall, timbers: [Timber], openings: [Opening], post: Post)
 }
 
 spec fn is_accounted_for(wall: Wall, openings: [Opening], timber: Timber) -> Bool {
-  has_entered_size(wall, timber) or (any opening in openings { timber == lintel(opening) })
+  is_between_ends(wall, timber)
+    and (has_entered_size(wall, timber) or (any opening in openings { timber == lintel(opening) }))
 }
 
 // The lintels and sill trimmers, and every upright between the plates.
 pub fn studwork(wall: Wall, openings: [Opening], posts: [Post]) -> List<Timber> {
-  proved require every post in posts { post.width() <= wall.sizes.stud }
+  proved require every opening in openings { is_between_ends(wall, lintel(opening)) }
+  proved require every post in posts {
+    post.width() <= wall.sizes.stud and post.right <= wall.length
+  }
+
   claim every post in posts { is_whole(wall, result, openings, post) }
   claim every opening in openings { result.has(lintel(opening)) }
   claim every opening in openings {
@@ -84,6 +89,7 @@ pub fn studwork(wall: Wall, openings: [Opening], posts: [Post]) -> List<Timber> 
 }
 
 fn lintels_and_sills(wall: Wall, openings: [Opening]) -> List<Timber> {
+  proved require every opening in openings { is_between_ends(wall, lintel(opening)) }
   claim every opening in openings { result.has(lintel(opening)) }
   claim every opening in openings {
     if opening.is_window { result.has(sill(wall, opening)) }
@@ -101,8 +107,11 @@ fn lintels_and_sills(wall: Wall, openings: [Opening]) -> List<Timber> {
 }
 
 fn pieces(wall: Wall, openings: [Opening], post: Post) -> List<Timber> {
-  proved require post.width() <= wall.sizes.stud
-  claim every timber in result { has_entered_size(wall, timber) }
+  proved require post.width() <= wall.sizes.stud and post.right <= wall.length
+  claim every timber in result {
+    has_entered_size(wall, timber) and is_between_ends(wall, timber)
+  }
+
   claim every x in post.left..post.right {
     every y in wall.stud_bottom()..wall.stud_top() {
       (any timber in result { timber.covers(x, y) })
