@@ -53,7 +53,7 @@ pub view CuttingTable(lines: [Line], label: Str, on.point: Cut?) {
     <div class="totals">
       <h3>"Timber in this list"</h3>
       <ul>
-        for section, length in totals(lines) key section.text() {
+        for section, length in totals(lines) key section {
           <li>"{section.text()} " <b>{metres(length)}</b></li>
         }
       </ul>

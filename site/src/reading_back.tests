@@ -1,0 +1,168 @@
+// No claim says what a view draws, so these open large and awkward jobs, and read each wall's
+// drawing, list, marks and warnings back against its frame.
+import json
+import test_tabs { BrowserTab, css, open_blank_tab }
+import ./rules/frame { Frame }
+import ./rules/job { Job }
+import ./rules/lintels { Lintel }
+import ./rules/sketches { Sketch }
+import ./rules/timber { Role, Timber }
+import ./rules/wall { Fixture, Position, Sizes, Wall }
+import ./rules/warnings { warnings }
+
+with test_tabs
+
+fn open_job(job: Job) -> BrowserTab {
+  tab = open_blank_tab()
+  tab.store(:local, "job", json.encode(job))
+  tab.visit("/")
+  tab
+}
+
+// A browser shows a run of spaces as one.
+fn size_of(timber: Timber) -> Text {
+  section = timber.section else return "NO SIZE"
+  "{section.depth} × {section.thickness} {section.grade}".words().list().join(" ")
+}
+
+fn selector_for(timber: Timber) -> Text {
+  place = "[x=\"{timber.left}\"][y=\"{-timber.top}\"]"
+  size = "[width=\"{timber.right - timber.left}\"][height=\"{timber.top - timber.bottom}\"]"
+  ".timber.{timber.role.name}{place}{size}"
+}
+
+// As many timbers are drawn as the frame has, and each is in the place of one.
+fn expect_drawn(tab: BrowserTab, within: Str, frame: Frame) {
+  expect tab.count(css("{within} .timber")) == frame.timbers.size
+  in_place = frame.timbers.map(it => "{within} {selector_for(it)}").join(", ")
+  expect tab.count(css(in_place)) == frame.timbers.size
+
+  lintels = frame.timbers.filter(it => it.role == :lintel)
+  expect tab.count(css("{within} .timber.unsized")) == lintels.count(it => it.section is none)
+  expect tab.texts(css("{within} .lintel-label")).map(it => it.replace(": ask your engineer", ""))
+    == lintels.map(size_of)
+  expect tab.count(css("{within} .hole")) == frame.openings.size
+  expect tab.count(css("{within} .adjoining")) == frame.junctions.size
+}
+
+// Written out piece by piece, the list is the timbers.
+fn expect_listed(tab: BrowserTab, within: Str, timbers: [Timber]) {
+  var listed = List<Text>()
+  for cells in tab.texts(css("{within} .cutting tbody tr > *")).chunks(5) {
+    quantity = cells[4].to_int() else panic("a quantity is a number")
+    for _ in 0..quantity { listed.push(cells[1..4].join("|")) }
+  }
+
+  pieces = timbers.map(it => "{it.role.label}|{size_of(it)}|{it.length()}")
+  expect listed.sorted() == pieces.sorted()
+}
+
+fn expect_marked(tab: BrowserTab, within: Str, wall: Wall, frame: Frame) {
+  uprights = frame.timbers.filter(it => it.role.is_upright).sorted_by(it => it.left)
+  for (plate, nailed) in [
+    ("top", uprights.filter(it => it.top == wall.stud_top())),
+    ("bottom", uprights.filter(it => it.bottom == wall.stud_bottom())),
+  ] {
+    expect tab.texts(css("{within} .plate-{plate} .figure")) == nailed.map(it => "{it.left}")
+    expect tab.texts(css("{within} .plate-{plate} .letter")) == nailed.map(it => "{it.role.letter}")
+  }
+}
+
+fn expect_first_wall_shown(job: Job) {
+  tab = open_job(job)
+  wall = job.walls[0]
+  frame = Frame(wall, job.lintels)
+  expect_drawn(tab, "#board", frame)
+  expect_listed(tab, ".lists", frame.timbers)
+  expect tab.count(css(".handle")) == wall.fixtures.size
+  expect tab.texts(css(".warnings p")) == warnings(wall, job.lintels).map(it => it.text())
+  tab.click("Plate marks")
+  expect_marked(tab, ".lists", wall, frame)
+}
+
+// Its long wall has every kind of timber and of warning, and ten fixtures that are out of order.
+fn awkward_job() -> Job {
+  lefts: List<Position> = [7000, 80, 4600, 2300, 5800, 3500]
+  windows =
+    lefts.map(left => Fixture { name: "W{left}", left, width: 700, shape: :window(2400, 900) })
+  others = [
+    Fixture { name: "Garage", left: 9000, width: 2600, shape: :door(2300) },
+    Fixture { name: "Brick", left: 1300, width: 240, shape: :junction },
+    Fixture { name: "Lost", left: 19_000, width: 900, shape: :door(2100) },
+    Fixture { name: "Slider", left: 12_200, width: 1800, shape: :door(2100) },
+  ]
+
+  sizes = Sizes { depth: 70, stud: 35, plate: 45, grade: "F7", nogging_spacing: 1000 }
+  long = Wall { name: "Long", length: 14_500, height: 3050, sizes, fixtures: windows + others }
+  var walls: List<Wall> = [long]
+  for number in 1..=4 {
+    walls.push(Wall {
+      name: "Nib {number}",
+      length: 300 * number,
+      height: 2400,
+      fixtures: [others[2]],
+    })
+  }
+
+  lintels: List<Lintel> = [
+    Lintel { span: 2000, depth: 240, thickness: 90, grade: "GL17", jambs: 3 },
+    Lintel { span: 900, depth: 130, thickness: 63, grade: "LVL", jambs: 1 },
+  ]
+
+  Job { name: "Awkward", walls, lintels }
+}
+
+test "an awkward wall is shown just as it's framed" {
+  job = awkward_job()
+  timbers = Frame(job.walls[0], job.lintels).timbers
+  expect Role.all.all(role => timbers.any(it => it.role == role))
+  expect warnings(job.walls[0], job.lintels).map(it => copy it.name) == ["Garage", "Lost", "Slider"]
+  expect_first_wall_shown(job)
+}
+
+test "each of its timbers is drawn once, and says what it is" {
+  job = awkward_job()
+  tab = open_job(job)
+  for it in Frame(job.walls[0], job.lintels).timbers {
+    expect tab.name_of(css(selector_for(it)))
+      == "{it.role.label}, {size_of(it)}, {it.length()} long"
+  }
+}
+
+test "a generated wall is shown just as it's framed" (sketch: Sketch) {
+  set_time_limit(5m)
+  expect_first_wall_shown(Job { name: "Sketch", walls: [sketch.wall()], lintels: sketch.lintels() })
+}
+
+test "the printout has each of many walls just as it's framed, and then all of them together" {
+  job = awkward_job()
+  tab = open_job(job)
+  tab.click("Print site sheets")
+  var every_timber = List<Timber>()
+  for index, wall in job.walls {
+    frame = Frame(wall, job.lintels)
+    list_sheet = ".site-sheet:nth-of-type({2 * index + 1})"
+    marks_sheet = ".site-sheet:nth-of-type({2 * index + 2})"
+    expect_drawn(tab, list_sheet, frame)
+    expect_listed(tab, list_sheet, frame.timbers)
+    expect tab.count(css("{list_sheet} .tag")) == frame.timbers.size
+    expect_marked(tab, marks_sheet, wall, frame)
+    for sheet in [list_sheet, marks_sheet] {
+      expect tab.texts(css("{sheet} .warnings p"))
+        == warnings(wall, job.lintels).map(it => it.text())
+    }
+
+    every_timber.extend(frame.timbers)
+  }
+
+  expect_listed(tab, ".site-sheet:nth-of-type(11)", every_timber)
+  expect tab.count(css(".site-sheet .whole-job .alert")) == 7
+}
+
+test "two grades that differ only by a space are both added up" {
+  plain = Wall { name: "Plain", length: 1000, height: 2000 }
+  spaced = Wall { ..plain, sizes: Sizes { grade: "MGP10 " } }
+  tab = open_job(Job { name: "From a file", walls: [plain, spaced], lintels: [] })
+  tab.click("All walls")
+  expect tab.texts(css(".totals li")) == ["90 × 45 MGP10 9.5 m", "90 × 45 MGP10 9.5 m"]
+}
