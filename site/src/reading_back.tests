@@ -19,10 +19,21 @@ fn open_job(job: Job) -> BrowserTab {
   tab
 }
 
-// A browser shows a run of spaces as one.
+// A tab reads any run of white space as one space, and that includes Unicode's.
+fn as_read(text: Str) -> Text {
+  var plain = ""
+  for char in text.chars {
+    is_space = char is '\t'..='\r' | '\u{a0}' | '\u{1680}' | '\u{2000}'..='\u{200a}' | '\u{2028}'
+      | '\u{2029}' | '\u{202f}' | '\u{205f}' | '\u{3000}' | '\u{feff}'
+    plain.push_char(if is_space { ' ' } else { char })
+  }
+
+  plain.words().list().join(" ")
+}
+
 fn size_of(timber: Timber) -> Text {
   section = timber.section else return "NO SIZE"
-  "{section.depth} × {section.thickness} {section.grade}".words().list().join(" ")
+  as_read("{section.depth} × {section.thickness} {section.grade}")
 }
 
 fn selector_for(timber: Timber) -> Text {
@@ -165,4 +176,11 @@ test "two grades that differ only by a space are both added up" {
   tab = open_job(Job { name: "From a file", walls: [plain, spaced], lintels: [] })
   tab.click("All walls")
   expect tab.texts(css(".totals li")) == ["90 × 45 MGP10 9.5 m", "90 × 45 MGP10 9.5 m"]
+}
+
+test "a grade with odd characters in it is listed" {
+  grade =
+    each(" a", "\u{2028}", "a\u{a0}\u{feff}b", "\u{85}", "\u{200b}", "\u{0}", "\u{1f}", "<b>|&")
+  wall = Wall { name: "Odd", length: 600, height: 2400, sizes: Sizes { grade } }
+  expect_first_wall_shown(Job { name: "From a file", walls: [wall], lintels: [] })
 }
