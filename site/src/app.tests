@@ -48,6 +48,16 @@ test "a window is added, measured and removed" {
   expect tab.count(css(".hole")) == 2
 }
 
+test "a door's head is typed, and the keys undo and redo that" {
+  tab = open_tab("/")
+  tab.click("Select D1")
+  enter(tab, "Head height", "2340")
+  tab.press_in("Door D1", "ctrl+z")
+  expect tab.count(css(`.hole[x="3840"][y="-2100"][height="2100"]`)) == 1
+  tab.press_in("Door D1", "ctrl+shift+z")
+  expect tab.count(css(`.hole[x="3840"][y="-2340"][height="2340"]`)) == 1
+}
+
 test "a wall with no room for a door says so" {
   tab = open_tab("/")
   enter(tab, "Length", "600")

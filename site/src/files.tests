@@ -42,3 +42,12 @@ test "a saved job that can't be read is reported" {
   tab.reload()
   expect tab.screen().contains("couldn't be read")
 }
+
+test "loading the example brings back the warning that its sizes are made up" {
+  tab = open_tab("/")
+  tab.click("Lintel table")
+  tab.click("This table and every wall's sizes are from my engineer")
+  expect tab.count(css(".notice")) == 0
+  pick(tab, "Load the example")
+  expect tab.has_text(css(".notice"), "made up")
+}

@@ -35,3 +35,11 @@ test "one wall can be printed alone, and its warnings go with it" {
   expect tab.texts(css(".site-sheet .flagged")) == ["NO SIZE"]
   expect tab.texts(css(".site-sheet strong")) == ["Sizes not confirmed", "Sizes not confirmed"]
 }
+
+test "the sheets stop saying that the sizes aren't confirmed once they are" {
+  tab = open_tab("/")
+  tab.click("Lintel table")
+  tab.click("This table and every wall's sizes are from my engineer")
+  tab.press("ctrl+p")
+  expect tab.count(css(".site-sheet")) == 5 and tab.count(css(".site-sheet strong")) == 0
+}

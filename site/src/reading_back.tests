@@ -36,24 +36,36 @@ fn size_of(timber: Timber) -> Text {
   as_read("{section.depth} × {section.thickness} {section.grade}")
 }
 
-fn selector_for(timber: Timber) -> Text {
-  place = "[x=\"{timber.left}\"][y=\"{-timber.top}\"]"
-  size = "[width=\"{timber.right - timber.left}\"][height=\"{timber.top - timber.bottom}\"]"
-  ".timber.{timber.role.name}{place}{size}"
+fn across(left: Int, right: Int) -> Text { "[x=\"{left}\"][width=\"{right - left}\"]" }
+
+fn box(left: Int, right: Int, bottom: Int, top: Int) -> Text {
+  "{across(left, right)}[y=\"{-top}\"][height=\"{top - bottom}\"]"
 }
 
-// As many timbers are drawn as the frame has, and each is in the place of one.
-fn expect_drawn(tab: BrowserTab, within: Str, frame: Frame) {
-  expect tab.count(css("{within} .timber")) == frame.timbers.size
-  in_place = frame.timbers.map(it => "{within} {selector_for(it)}").join(", ")
-  expect tab.count(css(in_place)) == frame.timbers.size
+fn selector_for(timber: Timber) -> Text {
+  ".{timber.role.name}{box(timber.left, timber.right, timber.bottom, timber.top)}"
+}
 
+// As many shapes are drawn as there are places, and each is in one of them.
+fn expect_just(tab: BrowserTab, shapes: Str, places: [Text]) {
+  expect tab.count(css(shapes)) == places.size
+  if places.is_empty() { return }
+  expect tab.count(css(places.map(place => "{shapes}{place}").join(", "))) == places.size
+}
+
+fn expect_drawn(tab: BrowserTab, within: Str, wall: Wall, frame: Frame) {
+  expect_just(tab, "{within} .timber", frame.timbers.map(selector_for))
   lintels = frame.timbers.filter(it => it.role == :lintel)
   expect tab.count(css("{within} .timber.unsized")) == lintels.count(it => it.section is none)
   expect tab.texts(css("{within} .lintel-label")).map(it => it.replace(": ask your engineer", ""))
     == lintels.map(size_of)
-  expect tab.count(css("{within} .hole")) == frame.openings.size
-  expect tab.count(css("{within} .adjoining")) == frame.junctions.size
+  expect_just(
+    tab,
+    "{within} .hole",
+    frame.openings.map(it => box(it.left, it.right, it.sill, it.head)),
+  )
+  expect_just(tab, "{within} .adjoining", frame.junctions.map(it => across(it.left, it.right())))
+  expect_just(tab, "{within} .sheet-join", wall.sheet_joins().map(x => "[x1=\"{x}\"][x2=\"{x}\"]"))
 }
 
 // Written out piece by piece, the list is the timbers.
@@ -76,6 +88,11 @@ fn expect_marked(tab: BrowserTab, within: Str, wall: Wall, frame: Frame) {
   ] {
     expect tab.texts(css("{within} .plate-{plate} .figure")) == nailed.map(it => "{it.left}")
     expect tab.texts(css("{within} .plate-{plate} .letter")) == nailed.map(it => "{it.role.letter}")
+    expect_just(
+      tab,
+      "{within} .plate-{plate} .mark rect",
+      nailed.map(it => across(it.left, it.right)),
+    )
   }
 }
 
@@ -83,7 +100,7 @@ fn expect_first_wall_shown(job: Job) {
   tab = open_job(job)
   wall = job.walls[0]
   frame = Frame(wall, job.lintels)
-  expect_drawn(tab, "#board", frame)
+  expect_drawn(tab, "#board", wall, frame)
   expect_listed(tab, ".lists", frame.timbers)
   expect tab.count(css(".handle")) == wall.fixtures.size
   expect tab.texts(css(".warnings p")) == warnings(wall, job.lintels).map(it => it.text())
@@ -154,7 +171,7 @@ test "the printout has each of many walls just as it's framed, and then all of t
     frame = Frame(wall, job.lintels)
     list_sheet = ".site-sheet:nth-of-type({2 * index + 1})"
     marks_sheet = ".site-sheet:nth-of-type({2 * index + 2})"
-    expect_drawn(tab, list_sheet, frame)
+    expect_drawn(tab, list_sheet, wall, frame)
     expect_listed(tab, list_sheet, frame.timbers)
     expect tab.count(css("{list_sheet} .tag")) == frame.timbers.size
     expect_marked(tab, marks_sheet, wall, frame)

@@ -8,9 +8,10 @@ test "a new wall takes the timber of the last, and a copy takes its openings too
   tab.click(role(:tab, "Bathroom"))
   tab.click("Copy wall")
   expect tab.value("Wall name") == "Wall 1" and chain(tab) == "1560 790 650 3000 2700"
+  enter(tab, "Sheets start at", "300")
   tab.click("Add wall")
   expect tab.value("Wall name") == "Wall 2" and chain(tab) == "3600 2700"
-  expect tab.value("Stud spacing") == "450"
+  expect tab.value("Stud spacing") == "450" and tab.value("Sheets start at") == "0"
 }
 
 test "Undo brings back a removed wall, and the last wall can't be removed" {

@@ -51,6 +51,9 @@ test "each hole is clear, and its lintel rests on jambs between full-height timb
     expect not timbers.any(it => overlaps(it, hole.left, hole.right, hole.sill, hole.head))
     expect full.any(it => it.right == hole.lintel_left())
       and full.any(it => it.left == hole.lintel_right())
+    trimmers = timbers.filter(it => it.role == :sill and it.left == hole.left)
+    expect trimmers.map(it => (it.right, it.top))
+      == if hole.is_window { [(hole.right, hole.sill)] } else { [] }
     jambs = timbers.filter(it => it.role == :jamb and it.bottom == bottom and it.top == hole.head)
     for (from, to) in [(hole.lintel_left(), Int(hole.left)), (hole.right, hole.lintel_right())] {
       under = jambs.filter(it => from <= it.left and it.right <= to)
@@ -92,11 +95,24 @@ test "the order that fixtures were added in doesn't change their holes or lintel
     == Frame(in_order, sketch.lintels()).openings
 }
 
-test "each plate is joined on the middle of a line of studs" (sketch: Sketch) {
+test "plates are joined on studs, and lapped and clear of openings if they can be" (
+  sketch: Sketch,
+) {
   wall = sketch.wall()
   frame = Frame(wall, sketch.lintels())
   studs = frame.row.posts.filter(post => post.right - post.left == wall.sizes.stud)
-  for piece in frame.timbers.filter(it => it.role is :top_plate | :bottom_plate and it.left > 0) {
-    expect studs.any(post => piece.left == (post.left + post.right) / 2)
+  middles = studs.map(post => (post.left + post.right) / 2)
+  plates = frame.timbers.filter(it => it.role is :top_plate | :bottom_plate)
+  for piece in plates.filter(it => it.right < wall.length) {
+    // These are the joins that the timber reaches, and that leave no stub on either side.
+    furthest = min(piece.left + wall.sizes.longest_plate, wall.length - 1200)
+    possible = middles.filter(x => piece.left + 600 < x <= furthest)
+    expect possible.has(piece.right)
+
+    joins_under = plates.filter(it => it.top == piece.bottom and it.left > 0).map(it => it.left)
+    lapped = possible.filter(x => joins_under.all(join => (join - x).abs() >= 1200))
+    clear = lapped.filter(x => not frame.openings.any(hole => hole.left <= x < hole.right))
+    expect lapped.is_empty() or lapped.has(piece.right)
+    expect clear.is_empty() or clear.has(piece.right)
   }
 }

@@ -33,6 +33,13 @@ test "any fixture can be dragged anywhere, and stays what it was" (
 ) {
   after = dragged(Wall { ..wall, fixtures: [fixture] }, two_lintels, 0, grip, dx, dy)
   expect after.name == fixture.name and kind_of(after.shape) == kind_of(fixture.shape)
+  if grip is :whole | :head | :sill { expect after.width == fixture.width }
+  if grip is :right_side | :head | :sill { expect after.left == fixture.left }
+  if grip is :left_side | :right_side { expect after.shape == fixture.shape }
+  if grip == :left_side { expect after.right() == fixture.right() }
+  if grip == :whole and fixture.shape is :window(_, height) {
+    expect after.shape is :window(_, new_height) and new_height == height
+  }
 }
 
 test "a new fixture goes in the clearest stretch, with the next name" {
