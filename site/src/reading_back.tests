@@ -57,8 +57,12 @@ fn expect_drawn(tab: BrowserTab, within: Str, wall: Wall, frame: Frame) {
   expect_just(tab, "{within} .timber", frame.timbers.map(selector_for))
   lintels = frame.timbers.filter(it => it.role == :lintel)
   expect tab.count(css("{within} .timber.unsized")) == lintels.count(it => it.section is none)
-  expect tab.texts(css("{within} .lintel-label")).map(it => it.replace(": ask your engineer", ""))
-    == lintels.map(size_of)
+  expect tab.texts(css("{within} .lintel-label")) == lintels.map(it => if it.section is none {
+    "NO SIZE: ask your engineer"
+  } else {
+    size_of(it)
+  })
+
   expect_just(
     tab,
     "{within} .hole",

@@ -63,11 +63,21 @@ test "each hole is clear, and its lintel rests on jambs between full-height timb
   }
 }
 
-test "a tape across the wall finds no gap over the spacing, and no bare join" (sketch: Sketch) {
+test "a tape across the wall finds no gap over the spacing, and no bare join or corner" (
+  sketch: Sketch,
+) {
   wall = sketch.wall()
   (bottom, top) = between_plates(wall)
   frame = Frame(wall, sketch.lintels())
   timbers = frame.timbers.filter(it => it.role is not :nogging | :block)
+
+  // The furthest from each sheet's edge that a nail may go.
+  var fixings = List<Int>()
+  for join in wall.sheet_start..wall.length by wall.sheet_width {
+    fixings.extend([join - 15, join, join + 14])
+  }
+
+  for it in frame.junctions { fixings.extend([it.left - 25, it.left + it.width + 24]) }
 
   // What the tape crosses can only change where a timber starts or ends.
   for y in Set.of(timbers.flat_map(it => [it.bottom, it.top]).filter(y => bottom <= y < top)) {
@@ -80,8 +90,8 @@ test "a tape across the wall finds no gap over the spacing, and no bare join" (s
       expect spans[i].0 - spans[i - 1].1 + wall.sizes.stud <= wall.sizes.spacing
     }
 
-    for join in wall.sheet_start..wall.length by wall.sheet_width {
-      expect spans.any(span => span.0 <= join < span.1)
+    for x in fixings.filter(x => 0 <= x < wall.length) {
+      expect spans.any(span => span.0 <= x < span.1)
     }
   }
 }

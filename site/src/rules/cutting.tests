@@ -32,3 +32,5 @@ test "a piece that's shorter than it's thick is still cut along its grain" {
 
   expect lines.map(it => it.cut.length) == [10, 30]
 }
+
+expect cut_of(upright(:stud, pine, 0, 5910)).length == 5865

@@ -30,3 +30,10 @@ test "each fixture is either framed once or left out once" (sketch: Sketch) {
     + left_out.map(it => copy it.name)
   expect names.sorted() == wall.fixtures.map(it => copy it.name).sorted()
 }
+
+test "a lintel may be as thick as its wall, and no thicker" {
+  wall = wall_with([door(500, 900)])
+  expect warnings(wall, [Lintel { ..two_lintels[0], thickness: 90 }]) == []
+  expect warnings(wall, [Lintel { ..two_lintels[0], thickness: 91 }])
+    == [Warning { name: "D1", problem: :thick_lintel(91) }]
+}
