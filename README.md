@@ -22,20 +22,33 @@ The job is saved in your browser, and edits can be undone. **Job** saves it to a
 
 These are proved, for every wall and table that the page accepts.
 
-- **Studs are never further apart than the spacing,** centre to centre. That holds at every height between the plates: each line of studs is timber all the way up, except where it crosses a door's or a window's hole. A thin packer never stands in for a stud.
-- **Every vertical sheet edge has timber behind it,** from plate to plate, except in a hole. That's at least 15 mm on each side of a join, at the wall's ends and beside each framed opening, and 25 mm in the corners of each framed adjoining wall. The only holes are those that you entered.
-- **An opening that's wider than the table covers is flagged, and its lintel has no size.** For any other width, the lookup gives the shortest row that covers it.
-- **Every timber of a frame is in the cutting list exactly once.** It has one line, and each line's quantity is the number of timbers of that part, size and length.
+- **Each door, window and adjoining wall is framed where you put it if it has room, and is flagged if it hasn't.** There are no other holes. Every warning is of a problem that the fixture it names really has.
+- **Studs are never further apart than the spacing,** centre to centre. That holds at every height: each line of studs is timber all the way up, except where it crosses a door's or a window's hole. A thin packer never stands in for a stud.
+- **Every vertical sheet edge has timber behind it,** for the wall's whole height, except in a hole. That's at least 15 mm on each side of a join, at the wall's ends and beside each framed opening, and 25 mm in the corners of each framed adjoining wall.
+- **An opening that's wider than the table covers is flagged, and its lintel has no size.** Any other framed opening's lintel has the size of the shortest row that covers it, or the deeper of two that tie. One that's thicker than the wall is flagged.
+- **Every other piece has the size that you entered for its part,** apart from a packer, which is thinner than a stud. The plates run the wall's whole length, in pieces no longer than "Longest plate", and nothing sticks out past an end.
+- **No bay is clear for more than the nogging spacing,** unless it's under 30 mm wide. That's measured between the faces of the plates, noggings, sill trimmers and lintels, and leaves out holes.
+- **Every timber of a frame is in the cutting list exactly once,** with its size and the length that it has in the frame. Each line's quantity is the number of timbers of that part, size and length. The same holds of the list for all walls, and a size's total is the sum of its lines, without packers.
+- **Each upright that's nailed to a plate has exactly one mark on that plate,** on the strip that shows its place, and there are no other marks.
+- **Framing a wall and finding its warnings always finish,** and never panic.
 
-A lintel with no size is drawn in red, and fills all the room up to the top plate. The first two rules count it as timber, so they mean nothing above that opening until it has a size.
+This is where the proofs stop.
+
+- They're about the frame, the lists and the marks as values. No claim says what the page draws from them.
+- They see a wall face on. A lintel that's thinner than the wall counts as timber behind a sheet, though it can be flush with only one face.
+- A lintel with no size is drawn in red, and fills all the room up to the top plate. It counts as timber too, so spacing, backing and noggings mean nothing above that opening until it has a size.
+- They say that there's timber where it's needed, and not that there's none where it shouldn't be.
+- The claims about lists and marks are about calls that return. Their limits, such as 15 mm, are this README's, and nothing proves that those are enough.
 
 These are only tested.
 
-- Which fixtures there's room to frame. One that doesn't fit is flagged, and the wall is framed as if it weren't there.
-- That no two timbers overlap, none crosses a hole, and each lintel rests on its jambs between full-height timbers. These are tried on generated, crowded walls.
-- That a lintel is listed with its row's size, and the plates, noggings, plate marks, totals in metres and dragging.
-- That framing a wall always finishes, since a proof says nothing of a call that panics.
-- All that the page draws, saves and prints. Page tests read the drawing, the lists and the marks back, and count the drawn timbers against the list.
+- That no two timbers overlap, none crosses a hole, each lintel rests on its row's number of jambs between full-height timbers, and each window has a sill trimmer. These are tried on generated, crowded walls of any height, sizes and lintel table, with their fixtures in any order.
+- On the same walls: where plates are joined and lapped, the 900 mm between an adjoining wall's blocks, the order of the marks, and that no fixture is framed twice.
+- By example: that bays are equal and noggings are even and staggered, what each piece is called, the reason that a warning gives, and rounding totals up to metres.
+- Adding and dragging fixtures, and undo.
+- All that the page draws, saves and prints. Page tests open awkward and generated jobs, and read the drawing, the lists, the marks and the warnings back against their frames.
+
+A measurement's limits are checked as it's typed, or read from a file or the browser's storage.
 
 To check it all, run `stet prove --thorough` and `stet test --thorough --scripts`.
 
@@ -45,14 +58,16 @@ The brief leaves these open, so check them against your engineer's details.
 
 - An opening is measured by its hole in the frame, and heights are from the underside of the bottom plate. A row's span is compared with the hole's width.
 - A lintel sits at the head, on as many jamb studs as its row says, with a king stud at each end. The whole job has one lintel table.
+- An opening has room if its jambs and kings are inside the wall, its lintel is under the top plates, and a window's sill trimmer is above the bottom plate. A lintel with no size needs 20 mm, and gets the most jambs of any row. Two openings need room for one king between their jambs, and an adjoining wall can't end in a hole.
+- A wall is framed as if what has no room weren't there. Two fixtures that clash are both left out, even if one of them has no room for another reason.
 - Sheets have one layout for each wall, running both ways from "Sheets start at". If the cladding and the lining break at different places, only the layout that you enter is backed. Horizontal sheet joins aren't backed.
 - Jambs are placed first, then kings, then the studs beside adjoining walls, and then those behind sheet joins. Each uses timber that's already there if it can, and otherwise stands hard against it. A sliver that has to be solid gets a ripped packer. What's left is divided into equal bays, so 450 spacing behind 1200 sheets comes out at 400.
-- Noggings divide the studs' height evenly, and are staggered above and below each level. A gap of under 30 mm gets none.
+- Noggings divide the studs' height evenly, and are staggered above and below each level. A gap of under 30 mm gets none. One that would run into an opening's frame is left out, or goes on the other side of its level if the spacing needs it. Behind an adjoining wall, blocks at most 900 apart take their place.
 - The bottom plate runs through doorways, to be cut out later. Long plates are joined on the middle of a line of studs. Where they can be, joins are kept clear of openings, and two top plates are lapped by 1200. Plates aren't lapped at corners.
 
 ## The code
 
-- `site/src/rules/` has the framing and its claims, with no vars or views. Begin at `frame.stet`.
+- `site/src/rules/` has the framing and its claims, with no vars or views. Begin at `frame.stet`. Its claims are written in the terms of `promises.stet`, which repeats some of the code's sums on purpose, so don't merge the two.
 - `site/src/state.stet` has the saved job and its history, and `editing.stet` the changes to it.
 - `site/src/views/` draws it.
 
