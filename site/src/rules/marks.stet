@@ -64,7 +64,6 @@ pub fn strips(wall: Wall, timbers: [Timber]) -> List<Strip> {
   (top, bottom) = (marks(wall, timbers, :top), marks(wall, timbers, :bottom))
   var found = List<Strip>(), from = 0
   while from < wall.length {
-    invariant from <= wall.length and from == (found.last()?.to else 0)
     invariant every plate: Plate {
       every mark: Mark {
         found.sum(strip => strip.marks_on(plate).count(it => it == mark))

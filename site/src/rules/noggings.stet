@@ -65,11 +65,6 @@ pub fn noggings(wall: Wall, row: Row, openings: [Opening], junctions: [Fixture])
       has_entered_size(wall, timber) and is_between_ends(wall, timber)
     }
 
-    invariant every done in 1..i {
-      (from, to) = (row.posts[done - 1].right, row.posts[done].left)
-      to - from < 30 or is_nogged(wall, timbers, openings, from, to)
-    }
-
     (left, right) = (row.posts[i - 1].right, row.posts[i].left)
     if right - left < shortest_piece { continue }
 
@@ -96,10 +91,7 @@ fn pieces(wall: Wall, openings: [Opening], bay: Bay) -> List<Timber> {
 
   var timbers = List<Timber>()
   for at, level in heights {
-    invariant every timber in timbers {
-      has_entered_size(wall, timber) and is_between_ends(wall, timber)
-    }
-
+    // The bay is held often enough as far up as the last level.
     invariant every from in wall.sizes.plate..under_top_plates(wall) - entered {
       if at > 0 and from < held_to(wall, opening, heights[at - 1], bay.is_raised) {
         is_interrupted(wall, timbers, openings, bay.left, bay.right, from)

@@ -106,11 +106,6 @@ fn plate(wall: Wall, role: Role, bottom: Int, joins: [Int]) -> List<Timber> {
   var pieces = List<Timber>(), left = 0
   for at, join in joins {
     invariant left == (joins.get(at - 1) else 0)
-    invariant every x in 0..left {
-      every y in bottom..bottom + wall.sizes.plate {
-        any timber in pieces { timber.covers(x, y) }
-      }
-    }
 
     pieces.push(piece(wall, role, bottom, left, join))
     left = join

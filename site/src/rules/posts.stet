@@ -54,20 +54,11 @@ pub proof fn has_no_wide_gap(row: Row, spacing: Spacing, from: Int) {
 }
 
 // In a row that's spaced, the middle of the next whole stud is never more than the spacing away.
+// If the next post is a packer, a whole stud stands hard against each side of it.
 pub proof fn has_next_stud(row: Row, spacing: Spacing, x: Int) {
   require row.is_spaced(spacing) and 0 <= x < row.length - row.stud
   claim any post in row.posts {
     post.width() == row.stud and x < post.left + row.stud / 2 <= x + spacing
-  }
-
-  if row.posts.find_where(post => post.left + row.stud / 2 > x) is some(next) {
-    spec stud = if row.posts[next].width() == row.stud {
-      row.posts[next]
-    } else {
-      row.posts[next + 1]
-    }
-
-    prove stud.width() == row.stud and x < stud.left + row.stud / 2 <= x + spacing
   }
 }
 

@@ -80,6 +80,7 @@ pub fn studwork(wall: Wall, openings: [Opening], posts: [Post]) -> List<Timber> 
       if opening.is_window { timbers.has(sill(wall, opening)) }
     }
 
+    // The lintels and sills went in first, so they fill what a post's own pieces leave out.
     invariant every done in posts[..at] { is_whole(wall, timbers, openings, done) }
 
     timbers.append(pieces(wall, openings, post))
