@@ -43,3 +43,15 @@ test "the sheets stop saying that the sizes aren't confirmed once they are" {
   tab.press("ctrl+p")
   expect tab.count(css(".site-sheet")) == 5 and tab.count(css(".site-sheet strong")) == 0
 }
+
+test "a lintel that's thinner than its wall is to be packed out, on the page and on the sheets" {
+  tab = open_tab("/")
+  enter(tab, "Timber depth", "140")
+  notes: List<Text> = [
+    "W1's lintel is 95 thinner than the wall. Set it flush with one face, and pack out the other behind any sheet edge. That packing isn't in the cutting list.",
+    "D1's lintel is 95 thinner than the wall. Set it flush with one face, and pack out the other behind any sheet edge. That packing isn't in the cutting list.",
+  ]
+  expect tab.texts(css(".bench .packing")) == notes
+  tab.click("Print site sheets")
+  expect tab.texts(css(".site-sheet:nth-of-type(1) .packing")) == notes
+}
