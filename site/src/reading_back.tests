@@ -100,12 +100,30 @@ fn expect_marked(tab: BrowserTab, within: Str, wall: Wall, frame: Frame) {
   }
 }
 
+// Seen from above, each piece reaches both faces of the wall, or a note says how far short it is.
+fn expect_both_faces_backed(tab: BrowserTab, within: Str, wall: Wall, frame: Frame) {
+  var shortfalls = List<Text>()
+  for timber in frame.timbers {
+    section = timber.section else continue
+    through = if timber.role == :lintel { section.thickness } else { section.depth }
+    if through >= wall.sizes.depth { continue }
+    hole = frame.openings.first_where(it => timber.left < it.left < timber.right)
+    shortfalls.push(
+      "{hole?.name else "No opening"}'s lintel is {wall.sizes.depth - through} thinner"
+    )
+  }
+
+  notes = tab.texts(css("{within} .packing"))
+  expect notes.map(note => Text(note.cut_text(" than the wall").0)) == shortfalls
+}
+
 fn expect_first_wall_shown(job: Job) {
   tab = open_job(job)
   wall = job.walls[0]
   frame = Frame(wall, job.lintels)
   expect_drawn(tab, "#board", wall, frame)
   expect_listed(tab, ".lists", frame.timbers)
+  expect_both_faces_backed(tab, ".bench", wall, frame)
   expect tab.count(css(".handle")) == wall.fixtures.size
   expect tab.texts(css(".warnings p")) == warnings(wall, job.lintels).map(it => it.text())
   tab.click("Plate marks")
@@ -177,6 +195,7 @@ test "the printout has each of many walls just as it's framed, and then all of t
     marks_sheet = ".site-sheet:nth-of-type({2 * index + 2})"
     expect_drawn(tab, list_sheet, wall, frame)
     expect_listed(tab, list_sheet, frame.timbers)
+    expect_both_faces_backed(tab, list_sheet, wall, frame)
     expect tab.count(css("{list_sheet} .tag")) == frame.timbers.size
     expect_marked(tab, marks_sheet, wall, frame)
     for sheet in [list_sheet, marks_sheet] {
