@@ -25,6 +25,7 @@ These are proved, for every wall and table that the page accepts.
 - **Each door, window and adjoining wall is framed where you put it if it has room, and is flagged if it hasn't.** There are no other holes. Every warning is of a problem that the fixture it names really has.
 - **Studs are never further apart than the spacing,** centre to centre. That holds at every height: each line of studs is timber all the way up, except where it crosses a door's or a window's hole. A thin packer never stands in for a stud.
 - **Every vertical sheet edge has timber behind it,** for the wall's whole height, except in a hole. That's at least 15 mm on each side of a join, at the wall's ends and beside each framed opening, and 25 mm in the corners of each framed adjoining wall.
+- **Every piece that has a size reaches both faces of the wall, or has a note to pack it out** by just what it lacks. Only a lintel can fall short.
 - **An opening that's wider than the table covers is flagged, and its lintel has no size.** Any other framed opening's lintel has the size of the shortest row that covers it, or the deeper of two that tie. One that's thicker than the wall is flagged.
 - **Every other piece has the size that you entered for its part,** apart from a packer, which is thinner than a stud. The plates run the wall's whole length, in pieces no longer than "Longest plate", and nothing sticks out past an end.
 - **No bay is clear for more than the nogging spacing,** unless it's under 30 mm wide. That's measured between the faces of the plates, noggings, sill trimmers and lintels, and leaves out holes.
@@ -35,7 +36,7 @@ These are proved, for every wall and table that the page accepts.
 This is where the proofs stop.
 
 - They're about the frame, the lists and the marks as values. No claim says what the page draws from them.
-- They see a wall face on. A lintel that's thinner than the wall counts as timber behind a sheet, though it can be flush with only one face.
+- Behind a lintel that's thinner than the wall, one face has timber only once you've packed it out. That packing is a note, and isn't drawn or listed.
 - A lintel with no size is drawn in red, and fills all the room up to the top plate. It counts as timber too, so spacing, backing and noggings mean nothing above that opening until it has a size.
 - They say that there's timber where it's needed, and not that there's none where it shouldn't be.
 - The claims about lists and marks are about calls that return. Their limits, such as 15 mm, are this README's, and nothing proves that those are enough.

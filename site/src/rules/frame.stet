@@ -2,6 +2,7 @@
 import ./lintels { Lintel }
 import ./noggings { noggings }
 import ./openings { Opening, fitted, opening_for }
+import ./packing { Packing, packings, reaches_both_faces }
 import ./plates { plates }
 import ./posts { Row, has_no_wide_gap }
 import ./promises {
@@ -19,6 +20,7 @@ pub data Frame {
   junctions: List<Fixture>,
   row: Row,
   timbers: List<Timber>,
+  packings: List<Packing>,
 }
 
 // Whether there's timber all the way up the line at `x`, apart from in a hole.
@@ -61,6 +63,9 @@ pub fn Frame.new(wall: Wall, lintels: [Lintel]) -> Frame {
   claim every x in 0..wall.length {
     if needs_backing(wall, result.openings, result.junctions, x) { result.is_backed(wall, x) }
   }
+
+  // That's so on both faces, once the builder has packed out the lintels that he's told to.
+  claim every timber in result.timbers { reaches_both_faces(wall, timber, result.packings) }
 
   // No bay that's 30 or more wide is clear for more than the nogging spacing.
   claim every i in 1..result.row.posts.size {
@@ -127,7 +132,7 @@ pub fn Frame.new(wall: Wall, lintels: [Lintel]) -> Frame {
     has_no_wide_gap(row, wall.sizes.spacing, from)
   }
 
-  Frame { openings, junctions, row, timbers }
+  Frame { openings, junctions, row, timbers, packings: packings(wall, openings) }
 }
 
 // Whatever counts as room, nothing that the builder entered goes missing without a warning.

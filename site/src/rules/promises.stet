@@ -115,6 +115,12 @@ spec fn drawn_thickness(timber: Timber) -> Int {
   if stands_up(timber.role) { timber.right - timber.left } else { timber.top - timber.bottom }
 }
 
+// How far a timber reaches from one face of the wall towards the other. A lintel stands on edge.
+pub spec fn through_wall(timber: Timber) -> Int? {
+  section = try timber.section
+  if timber.role == :lintel { section.thickness } else { section.depth }
+}
+
 pub spec fn is_between_ends(wall: Wall, timber: Timber) -> Bool {
   0 <= timber.left < timber.right <= wall.length
 }

@@ -21,3 +21,5 @@ dd { margin: 0; font-size: 1.35rem; font-weight: 650; font-variant-numeric: tabu
   font-weight: 500;
 }
 .warnings :global(svg) { flex: none; margin-top: 0.15em; }
+
+.packing { margin: 0; padding: 0.3rem 1.1rem; background: var(--glass); font-size: 0.85em; }

@@ -32,3 +32,8 @@ pub view Warnings(wall: Wall, lintels: [Lintel]) {
     }
   </div>
 }
+
+// These aren't warnings, since the wall can be built as it is.
+pub view Packings(frame: Frame) {
+  for i, packing in frame.packings key i { <p class="packing">{packing.text()}</p> }
+}

@@ -6,7 +6,7 @@ import ../rules/frame { Frame }
 import ../rules/job { Job }
 import ../rules/wall { Wall }
 import ../state
-import ./checks { Warnings }
+import ./checks { Packings, Warnings }
 import ./cutting_table { CuttingTable }
 import ./elevation { Drawing, Paper }
 import ./strips { Strips }
@@ -49,6 +49,7 @@ view WallSheets(job: Job, wall: Wall) {
     >
       <Drawing wall={wall} frame={@frame} lines={@lines} shows_sheets={true} shows_numbers={true}/>
     </svg>
+    <Packings frame={@frame}/>
     <CuttingTable lines={@lines} label="Timbers for {wall.name}"/>
   </SiteSheet>
   <SiteSheet job={job} title="{wall.name}: plate marks">

@@ -4,7 +4,7 @@ import ../editing
 import ../rules/cutting { Cut }
 import ../state
 import ./board { Board }
-import ./checks { Figures, Warnings }
+import ./checks { Figures, Packings, Warnings }
 
 var shows_sheets = true
 var shows_numbers = false
@@ -35,6 +35,7 @@ pub view Workbench() {
     </div>
     <Board shows_sheets={@shows_sheets} shows_numbers={@shows_numbers} lit={@lit}/>
     <Warnings wall={state.shown_wall} lintels={state.current_job.lintels}/>
+    <Packings frame={state.shown_frame}/>
     <Figures wall={state.shown_wall} frame={state.shown_frame}/>
   </section>
 }
