@@ -14,6 +14,13 @@ fn pull(tab: BrowserTab, from: F64, to: F64) {
   point(tab, to, 1500.0)
 }
 
+fn open_touch_tab() -> BrowserTab {
+  tab = open_blank_tab()
+  tab.add_touch_screen()
+  tab.visit("/")
+  tab
+}
+
 test "the frame is rebuilt during a drag, which is saved as one step" {
   tab = open_tab("/")
   pull(tab, 1500.0, 1600.0)
@@ -71,9 +78,7 @@ test "the keys nudge and remove the fixture that has the focus" {
 }
 
 test "a finger drags a door, and it stays under the finger when the wall is zoomed" {
-  tab = open_blank_tab()
-  tab.add_touch_screen()
-  tab.visit("/")
+  tab = open_touch_tab()
   tab.click("Zoom in")
   wait(1s)
   tab.finger_down(css("#board"), 4000.0, -1200.0)
@@ -98,4 +103,13 @@ test "Undo can't erase what another tab has done" {
   expect not tab.is_disabled("Undo")
   other.press_in("Door D1", "right")
   expect chain(tab) == "790 1510 1550 890 1260 6000 2700" and tab.is_disabled("Undo")
+}
+
+test "a width that's typed is kept when a finger touches the next door" {
+  tab = open_touch_tab()
+  tab.tap("Select W1")
+  tab.type("Opening width", "1000")
+  tab.finger_down(css("#board"), 4200.0, -1500.0)
+  tab.finger_up()
+  expect chain(tab) == "780 1000 2060 890 1270 6000 2700" and tab.value("Opening width") == "890"
 }
