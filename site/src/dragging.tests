@@ -1,5 +1,5 @@
 import test_tabs { BrowserTab, css, open_blank_tab, open_tab, wait }
-import ./steps { chain }
+import ./steps { chain, rows }
 
 with test_tabs
 
@@ -112,4 +112,37 @@ test "a width that's typed is kept when a finger touches the next door" {
   tab.finger_down(css("#board"), 4200.0, -1500.0)
   tab.finger_up()
   expect chain(tab) == "780 1000 2060 890 1270 6000 2700" and tab.value("Opening width") == "890"
+}
+
+// Types in a field with W1 selected, then touches the wall at `x` and slides the finger along. It
+// returns the dimensions and the cutting list that this gives, and then undoes it.
+fn touch_after_typing(
+  tab: BrowserTab,
+  field: Str,
+  presses_enter: Bool,
+  x: F64,
+  slide: F64,
+) -> Text {
+  tab.click("Select W1")
+  tab.type(field, "1000")
+  if presses_enter { tab.press("enter") }
+  tab.finger_down(css("#board"), x, -1800.0)
+  tab.finger_move(css("#board"), x + slide, -1800.0)
+  tab.finger_up()
+  outcome = "{chain(tab)} {rows(tab).join(" ")}"
+  while not tab.is_disabled("Undo") { tab.click("Undo") }
+
+  outcome
+}
+
+test "wherever a finger lands or drags, it's as if Enter had been pressed first" {
+  set_time_limit(3m)
+  tab = open_touch_tab()
+  for field in ["From left end", "Opening height", "Stud spacing"] {
+    // The finger drags W1 itself and a door, and touches an adjoining wall and the bare frame.
+    for (x, slide) in [(1200.0, 200.0), (4200.0, 200.0), (3235.0, 0.0), (5600.0, 0.0)] {
+      entered = touch_after_typing(tab, field, true, x, slide)
+      expect (field, x, touch_after_typing(tab, field, false, x, slide)) == (field, x, entered)
+    }
+  }
 }
