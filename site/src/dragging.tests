@@ -129,6 +129,7 @@ fn touch_after_typing(
   tab.finger_down(css("#board"), x, -1800.0)
   tab.finger_move(css("#board"), x + slide, -1800.0)
   tab.finger_up()
+  wait(1s)  // A second touch any sooner would be a double tap, and would zoom in.
   outcome = "{chain(tab)} {rows(tab).join(" ")}"
   while not tab.is_disabled("Undo") { tab.click("Undo") }
 

@@ -1,4 +1,5 @@
 // The drawing that's worked on: the wall, with a handle over each fixture.
+import browser
 import page
 import extra/zoomable { Zoomable }
 import ../editing
@@ -26,6 +27,7 @@ pub view Board(shows_sheets: Bool, shows_numbers: Bool, lit: Cut? = none) {
       viewBox="{@paper.left} {@paper.top} {@paper.width} {@paper.height}"
       role="group"
       aria-label="Wall frame"
+      on.mount={finish_typing_at_a_press(element)}
       on.pointerdown={state.select(none)}
     >
       <Drawing
@@ -46,6 +48,12 @@ pub view Board(shows_sheets: Bool, shows_numbers: Bool, lit: Cut? = none) {
       }
     </svg>
   </Zoomable>
+}
+
+// A mouse's press commits the field that's being typed in, but a finger's doesn't. That has to
+// happen before the press selects something else, and takes the field away.
+fn finish_typing_at_a_press(board: Element) {
+  board.on_pointerdown(_ => document.active_element?.as<HTMLInputElement>()?.blur(), capture: true)
 }
 
 // The bottom and the top of a fixture. A junction reaches up to its name.
