@@ -77,6 +77,14 @@ test "the keys nudge and remove the fixture that has the focus" {
   expect chain(tab).starts_with("690 1510")
 }
 
+test "a finger drags a window when the wall isn't zoomed" {
+  tab = open_touch_tab()
+  tab.finger_down(css("#board"), 1500.0, -1500.0)
+  tab.finger_move(css("#board"), 1800.0, -1500.0)
+  tab.finger_up()
+  expect chain(tab) == "1080 1510 1250 890 1270 6000 2700"
+}
+
 test "a finger drags a door, and it stays under the finger when the wall is zoomed" {
   tab = open_touch_tab()
   tab.click("Zoom in")
