@@ -85,6 +85,32 @@ test "a finger drags a window when the wall isn't zoomed" {
   expect chain(tab) == "1080 1510 1250 890 1270 6000 2700"
 }
 
+test "a finger moves each handle and knob just as the mouse does" {
+  set_time_limit(2m)
+  tab = open_touch_tab()
+
+  // These are the window and its four knobs, the door and an adjoining wall.
+  for (x, y) in [
+    (1200.0, 1800.0), (780.0, 1500.0), (2290.0, 1500.0), (1535.0, 2100.0), (1535.0, 900.0),
+    (4200.0, 1000.0), (3235.0, 1000.0),
+  ] {
+    tab.click("Select W1")
+    point(tab, x, y)
+    tab.pointer_down()
+    point(tab, x - 300.0, y - 300.0)
+    tab.pointer_up()
+    by_mouse = rows(tab)
+    tab.click("Undo")
+
+    tab.click("Select W1")
+    tab.finger_down(css("#board"), x, -y)
+    tab.finger_move(css("#board"), x - 300.0, 300.0 - y)
+    tab.finger_up()
+    expect (x, y, rows(tab)) == (x, y, by_mouse)
+    tab.click("Undo")
+  }
+}
+
 test "a finger drags a door, and it stays under the finger when the wall is zoomed" {
   tab = open_touch_tab()
   tab.click("Zoom in")
