@@ -12,7 +12,9 @@ pub data Packing { name: Text, lintel: Timber, thickness: Int }
 pub spec fn reaches_both_faces(wall: Wall, timber: Timber, packed: [Packing]) -> Bool {
   through = through_wall(timber) else return true
   through >= wall.sizes.depth
-    or (any it in packed { it.lintel == timber and through + it.thickness == wall.sizes.depth })
+    or (any it in packed {
+      it.lintel == timber and through + it.thickness == wall.sizes.depth
+    })
 }
 
 pub fn packings(wall: Wall, openings: [Opening]) -> List<Packing> {

@@ -1,7 +1,7 @@
 svg { display: block; width: 100%; user-select: none; }
 rect, circle { vector-effect: non-scaling-stroke; }
 
-.handle { cursor: grab; outline: none; touch-action: none; }
+.handle { cursor: grab; outline: none; }
 .handle:active { cursor: grabbing; }
 .handle rect { fill: var(--chalk); fill-opacity: 0; stroke-width: 2; }
 .handle:hover rect { fill-opacity: 0.1; }

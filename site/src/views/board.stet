@@ -65,6 +65,9 @@ fn extent(fixture: Fixture) -> (Int, Int) {
   }
 }
 
+// Chromium ignores `touch-action` on the shapes in an SVG, and on the whole drawing it would stop
+// the page from scrolling. So a handle keeps a finger's moves for itself by preventing their
+// default.
 view Handle(index: Int, fixture: Fixture) {
   live kind = kind_of(fixture.shape)
   live bottom = extent(fixture).0
@@ -87,6 +90,7 @@ view Handle(index: Int, fixture: Fixture) {
     on.pointerdown={grab(index, :whole, event)}
     on.pointermove={follow(index, event)}
     on.pointerup={drop(event)}
+    on.touchmove.prevent={}
     on.pointercancel={state.let_go()}
   >
     <rect x={@x - @width / 2} y={-@top} width={@width} height={@top - @bottom}/>
