@@ -1,5 +1,5 @@
 import test_tabs { css, open_tab }
-import ./steps { enter }
+import ./steps { chain, enter }
 
 with test_tabs
 
@@ -42,4 +42,12 @@ test "the sizes are called made up until the builder vouches for them" {
   expect tab.count(css(".notice")) == 1
   tab.click("This table and every wall's sizes are from my engineer")
   expect tab.count(css(".notice")) == 0
+}
+
+test "Backspace in the lintel table doesn't remove the window that was last selected" {
+  tab = open_tab("/")
+  tab.click("Window W1")
+  tab.click("Lintel table")
+  tab.press_in("Add row", "backspace")
+  expect chain(tab) == "780 1510 1550 890 1270 6000 2700"
 }
