@@ -128,6 +128,27 @@ test "a door that's left off the drawing by a shorter wall can still be moved" {
   expect chain(tab) == "780 1510 1310 890 510 5000 2700"
 }
 
+test "Delete and Backspace remove a fixture only while it has the focus" {
+  key = each("delete", "backspace")
+  tab = open_tab("/")
+  tab.click("Lintel table")
+  tab.click("Select W1")
+
+  // Tab goes once round the page, from the first control after the drawing to the last before it.
+  tab.focus("Zoom in")
+  for _ in 0..200 {
+    if tab.is_focused("Window W1") { break }
+    if tab.count(css("input:not([type=checkbox]):focus")) == 0 { tab.press(key) }
+    expect tab.count(css(".handle")) == 4
+    tab.press("tab")
+  }
+
+  // A key that's held down mustn't go on to the next fixture.
+  tab.press(key)
+  tab.press(key)
+  expect tab.texts(css(".picker button")) == ["A1", "A2", "D1"]
+}
+
 test "every list fits a phone" {
   tab = open_tab("/")
   tab.resize(390, 800)
