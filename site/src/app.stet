@@ -12,7 +12,7 @@ import ./views/lists { Lists, show_lintels }
 import ./views/printout { Printout }
 import ./views/workbench { Workbench }
 
-type Shortcut = undo | redo | remove | deselect | print
+type Shortcut = undo | redo | deselect | print
 
 var listener = shortcuts.Listener()
 var is_printing = false
@@ -20,8 +20,6 @@ var is_printing = false
 live commands = [
   Command { id: Shortcut.undo, label: "Undo", keys: "mod+z" },
   Command { id: Shortcut.redo, label: "Redo", keys: "mod+shift+z" },
-  Command { id: Shortcut.remove, label: "Remove", keys: "delete" },
-  Command { id: Shortcut.remove, label: "Remove", keys: "backspace" },
   Command { id: Shortcut.deselect, label: "Deselect", keys: "escape" },
   Command { id: Shortcut.print, label: "Print site sheets", keys: "mod+p" },
 ]
@@ -30,7 +28,6 @@ fn run(shortcut: Shortcut) {
   match shortcut {
     :undo => state.go_back()
     :redo => state.go_forward()
-    :remove => editing.remove_fixture()
     :deselect => state.select(none)
     :print => @is_printing = true
   }

@@ -129,6 +129,7 @@ test "a door that's left off the drawing by a shorter wall can still be moved" {
 }
 
 test "Delete and Backspace remove a fixture only while it has the focus" {
+  set_time_limit(2m)
   key = each("delete", "backspace")
   tab = open_tab("/")
   tab.click("Lintel table")

@@ -86,7 +86,7 @@ view Handle(index: Int, fixture: Fixture) {
     role="button"
     aria-label="{@kind.label} {fixture.name}"
     on.focus={if state.selected != index { state.select(index) }}
-    on.keydown={nudge_by_key(index, event)}
+    on.keydown={edit_by_key(index, event)}
     on.pointerdown={grab(index, :whole, event)}
     on.pointermove={follow(index, event)}
     on.pointerup={drop(event)}
@@ -166,7 +166,13 @@ fn drop(event: PointerEvent) {
   if dropped is some(after) { state.change_fixture(fixture => fixture = after) }
 }
 
-fn nudge_by_key(index: Int, event: KeyEvent) {
+fn edit_by_key(index: Int, event: KeyEvent) {
+  if event.key is "Delete" | "Backspace" {
+    // Once it's gone, the next fixture has the focus but isn't selected, so a held key stops there.
+    if state.selected == index { editing.remove_fixture() }
+    return
+  }
+
   step = if event.shift { 100 } else { 10 }
   (dx, dy) = match event.key {
     "ArrowLeft" => (-step, 0)
