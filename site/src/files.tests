@@ -51,3 +51,11 @@ test "loading the example brings back the warning that its sizes are made up" {
   pick(tab, "Load the example")
   expect tab.has_text(css(".notice"), "made up")
 }
+
+test "a slip in the Job menu doesn't lose the job once the page is closed" {
+  tab = open_tab("/")
+  enter(tab, "Job name", "Shed")
+  pick(tab, "Load the example")
+  tab.reload()
+  expect tab.value("Job name") == "Shed"
+}
