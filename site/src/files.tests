@@ -1,6 +1,6 @@
 import json
 import test_tabs { BrowserTab, css, open_tab }
-import ./rules/job { example_job }
+import ./rules/job { Job, example_job }
 import ./steps { chain, enter }
 
 with test_tabs
@@ -58,4 +58,19 @@ test "a slip in the Job menu doesn't lose the job once the page is closed" {
   pick(tab, "Load the example")
   tab.reload()
   expect tab.value("Job name") == "Shed"
+}
+
+test "whatever replaces the builder's job asks first, and takes no for an answer" {
+  way = each("Start a new job", "Load the example", "Open a file")
+  answer = each("Keep it", "Replace it")
+  tab = open_tab("/")
+  enter(tab, "Job name", "Shed")
+  saved = json.encode(Job { ..example_job(), name: "Filed" })
+  if way == "Open a file" { open(tab, saved.bytes) } else { pick(tab, way) }
+
+  expect tab.is_visible("Replace Shed?")
+  expect open_tab("/").value("Job name") == "Shed"
+  tab.click(answer)
+  tab.reload()
+  expect (tab.value("Job name") == "Shed") == (answer == "Keep it")
 }
