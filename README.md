@@ -16,7 +16,7 @@ It's written in Stet, whose pages are experimental. It has been tried only in Ch
 3. Add windows, doors and adjoining walls. Drag them, stretch them by their dots, or type their sizes. The arrow keys move the focused one by 10, or by 100 with Shift. Delete removes it, and Escape abandons a drag.
 4. Settle any red warning, and press **Print site sheets**.
 
-The job is saved in your browser, and edits can be undone. **Job** saves it to a file, or opens one.
+Your browser keeps one job, and edits can be undone until the page is closed. **Job** saves it to a file, or opens another, and asks before it replaces your work.
 
 ## The rules that it keeps
 

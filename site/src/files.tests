@@ -22,6 +22,7 @@ test "a job that's saved to a file opens again" {
   enter(tab, "Length", "5400")
   pick(tab, "Save to a file")
   pick(tab, "Start a new job")
+  tab.click("Replace it")
   expect chain(tab) == "3600 2440"
   open(tab, tab.downloads()[0].body)
   expect tab.value("Job name") == "Shed" and chain(tab) == "780 1510 1550 890 670 5400 2700"
@@ -49,6 +50,7 @@ test "loading the example brings back the warning that its sizes are made up" {
   tab.click("This table and every wall's sizes are from my engineer")
   expect tab.count(css(".notice")) == 0
   pick(tab, "Load the example")
+  tab.click("Replace it")
   expect tab.has_text(css(".notice"), "made up")
 }
 

@@ -33,11 +33,23 @@ pub view JobMenu() {
   }
 }
 
-fn start(next: Job) {
-  if next != state.current_job {
-    toasts.show("{next.name} is open. Undo brings back the job before it.")
+// The browser keeps one job, and Undo doesn't outlast the page, so this asks before it replaces
+// anything that the builder made.
+action start(next: Job) {
+  queue if running
+
+  if not [next, example_job(), blank_job()].has(state.current_job) {
+    is_agreed = await dialog.confirm(
+      "Replace {state.current_job.name}?",
+      detail: "This browser keeps only one job. To come back to this one, save it to a file first.",
+      accept: "Replace it",
+      decline: "Keep it",
+      is_destructive: true,
+    )
+    if not is_agreed { return }
   }
 
+  if next != state.current_job { toasts.show("{next.name} is open.") }
   state.change_job(it => it = next)
   state.choose_wall(0)
 }
