@@ -76,3 +76,10 @@ test "whatever replaces the builder's job asks first, and takes no for an answer
   tab.reload()
   expect (tab.value("Job name") == "Shed") == (answer == "Keep it")
 }
+
+// A test can't kill its browser, so this looks in the one area that outlasts that.
+test "each edit is saved where a crash can't take it back" {
+  tab = open_tab("/")
+  enter(tab, "Job name", "Shed")
+  expect tab.stored(:unsent, "job") == json.encode(Job { ..example_job(), name: "Shed" })
+}
