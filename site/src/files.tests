@@ -1,5 +1,5 @@
 import json
-import test_tabs { BrowserTab, css, open_tab }
+import test_tabs { BrowserTab, css, open_blank_tab, open_tab }
 import ./rules/job { Job, example_job }
 import ./steps { chain, enter }
 
@@ -39,9 +39,20 @@ test "a file that isn't a job changes nothing" {
 
 test "a saved job that can't be read is reported" {
   tab = open_tab("/")
-  tab.store(:local, "job", "damaged")
+  tab.store(each(:local, :unsent), "job", "damaged")
   tab.reload()
   expect tab.screen().contains("couldn't be read")
+  enter(tab, "Job name", "Shed")
+  expect not tab.screen().contains("couldn't be read")
+}
+
+test "a job that an earlier version saved is opened, and its edits are kept" {
+  tab = open_blank_tab()
+  tab.store(:local, "job", json.encode(Job { ..example_job(), name: "Shed" }))
+  tab.visit("/")
+  enter(tab, "Length", "5400")
+  tab.reload()
+  expect tab.value("Job name") == "Shed" and tab.value("Length") == "5400"
 }
 
 test "loading the example brings back the warning that its sizes are made up" {

@@ -14,7 +14,7 @@ with test_tabs
 
 fn open_job(job: Job) -> BrowserTab {
   tab = open_blank_tab()
-  tab.store(:local, "job", json.encode(job))
+  tab.store(:unsent, "job", json.encode(job))
   tab.visit("/")
   tab
 }
