@@ -49,3 +49,8 @@ test "a new fixture goes in the clearest stretch, with the next name" {
   expect new_fixture(wall_with([], length: 1010), two_lintels, :junction) == junction(460)
   expect new_fixture(wall_with([], length: 600), two_lintels, :door) is none
 }
+
+test "a window whose lintel has no size can be moved up again" {
+  lowered = Fixture { ..window(300, 2500), shape: :window(2000, 1200) }
+  expect moved(wall_with([lowered]), two_lintels, lowered, 0, 100) == window(300, 2500)
+}
