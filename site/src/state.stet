@@ -12,7 +12,9 @@ data Snapshot { job: Job, wall_index: Int, selected: Int? }
 // Only `:unsent` outlasts a crash. Earlier versions of the page saved the job in `:local`, so that
 // one is shown until its first edit.
 live earlier_store = storage.slot("job", example_job())
-live store = storage.slot("job", @earlier_store.value, area: :unsent, on.outside_change: forget_own_work())
+
+live store =
+  storage.slot("job", @earlier_store.value, area: :unsent, on.outside_change: forget_own_work())
 
 var history = undo.History<Snapshot>.new(max_steps: 200)
 var chosen_wall = 0
@@ -28,7 +30,10 @@ pub var preview: Fixture? = none
 pub var holder: Int? = none
 
 pub live current_job = @store.value
-pub live is_unreadable = @store.is_unreadable or (@store.found is none and @earlier_store.is_unreadable)
+
+pub live is_unreadable =
+  @store.is_unreadable or (@store.found is none and @earlier_store.is_unreadable)
+
 pub live can_undo = @history.can_undo()
 pub live can_redo = @history.can_redo()
 

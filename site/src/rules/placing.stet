@@ -1,6 +1,7 @@
 // Where a fixture ends up when it's added, dragged or nudged.
 import ./lintels { Lintel }
 import ./openings { misfit, opening_for }
+import ./promises { is_inside }
 import ./wall { Fixture, Shape, Wall }
 
 // The part of a fixture that's being dragged.
@@ -51,8 +52,29 @@ pub fn dragged(wall: Wall, lintels: [Lintel], index: Int, grip: Grip, dx: Int, d
   fixture
 }
 
+// Whether `after` is the same fixture, moved just that far. Only a window moves up and down.
+spec fn is_shifted(before: Fixture, after: Fixture, dx: Int, dy: Int) -> Bool {
+  is_level = match (before.shape, after.shape) {
+    (:window(head, height), :window(new_head, new_height)) =>
+      new_head == head + dy and new_height == height
+    else => after.shape == before.shape
+  }
+
+  is_level
+    and after.name == before.name
+    and after.width == before.width
+    and after.left == before.left + dx
+}
+
 // Moves a fixture without changing its size, and stops it where its frame meets the wall's edge.
 pub fn moved(wall: Wall, lintels: [Lintel], fixture: Fixture, dx: Int, dy: Int) -> Fixture {
+  // It goes wherever it's sent if that's inside the wall, and can't be pushed out of the wall.
+  claim every wanted: Fixture {
+    if is_shifted(fixture, wanted, dx, dy) and is_inside(wall, lintels, wanted) { result == wanted }
+  }
+
+  claim if is_inside(wall, lintels, fixture) { is_inside(wall, lintels, result) }
+
   opening = opening_for(wall, lintels, fixture)
   margin = opening.map(it => it.bearing + wall.sizes.stud) else 0
   var after = fixture

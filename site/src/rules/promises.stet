@@ -39,7 +39,7 @@ spec fn jambs_width(wall: Wall, lintels: [Lintel], fixture: Fixture) -> Int {
 }
 
 // Whether a fixture is inside the wall, with its kings, its jambs, its lintel and its sill trimmer.
-spec fn is_inside(wall: Wall, lintels: [Lintel], fixture: Fixture) -> Bool {
+pub spec fn is_inside(wall: Wall, lintels: [Lintel], fixture: Fixture) -> Bool {
   if fixture.shape == :junction { return fixture.left + fixture.width <= wall.length }
 
   side = jambs_width(wall, lintels, fixture) + wall.sizes.stud
