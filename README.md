@@ -31,6 +31,7 @@ These are proved, for every wall and table that the page accepts.
 - **No bay is clear for more than the nogging spacing,** unless it's under 30 mm wide. That's measured between the faces of the plates, noggings, sill trimmers and lintels, and leaves out holes.
 - **Every timber of a frame is in the cutting list exactly once,** with its size and the length that it has in the frame. Each line's quantity is the number of timbers of that part, size and length. The same holds of the list for all walls, and a size's total is the sum of its lines, without packers.
 - **Each upright that's nailed to a plate has exactly one mark on that plate,** on the strip that shows its place, and there are no other marks.
+- **A fixture that's moved goes just where it's sent if that's inside the wall,** and one that's inside can't be moved out. Working out where a drag sends it is only tested.
 - **Framing a wall and finding its warnings always finish,** and never panic.
 
 This is where the proofs stop.
@@ -46,7 +47,7 @@ These are only tested.
 - That no two timbers overlap, none crosses a hole, each lintel rests on its row's number of jambs between full-height timbers, and each window has a sill trimmer. These are tried on generated, crowded walls of any height, sizes and lintel table, with their fixtures in any order.
 - On the same walls: where plates are joined and lapped, the 900 mm between an adjoining wall's blocks, the order of the marks, and that no fixture is framed twice.
 - By example: that bays are equal and noggings are even and staggered, what each piece is called, the reason that a warning gives, and rounding totals up to metres.
-- Adding and dragging fixtures, and undo.
+- Adding, snapping and stretching fixtures, by mouse, finger and keys, and undo.
 - All that the page draws, saves and prints. Page tests open awkward and generated jobs, and read the drawing, the lists, the marks and the warnings back against their frames.
 
 A measurement's limits are checked as it's typed, or read from a file or the browser's storage.

@@ -4,7 +4,7 @@ import ./promises { are_clear, has_room }
 import ./wall { Fixture, Position, Rise, Wall }
 
 // An opening with no size for its lintel still has to leave some room for one.
-const least_lintel_depth = 20
+pub const least_lintel_depth = 20
 
 pub data Opening {
   name: Text,

@@ -1,6 +1,6 @@
 // Where a fixture ends up when it's added, dragged or nudged.
 import ./lintels { Lintel }
-import ./openings { misfit, opening_for }
+import ./openings { least_lintel_depth, misfit, opening_for }
 import ./promises { is_inside }
 import ./wall { Fixture, Shape, Wall }
 
@@ -81,7 +81,7 @@ pub fn moved(wall: Wall, lintels: [Lintel], fixture: Fixture, dx: Int, dy: Int) 
   after.left = within(fixture.left + dx, margin, wall.length - margin - fixture.width)
   if dy != 0 and fixture.shape is :window(head, height) and opening is some(framed) {
     lowest = min(height + wall.stud_bottom() + wall.sizes.stud, wall.height)
-    highest = wall.stud_top() - (framed.lintel_top - head)
+    highest = wall.stud_top() - (framed.lintel?.depth else least_lintel_depth)
     after.shape = :window(within(head + dy, lowest, highest), height)
   }
 
