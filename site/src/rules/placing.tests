@@ -54,3 +54,8 @@ test "a window whose lintel has no size can be moved up again" {
   lowered = Fixture { ..window(300, 2500), shape: :window(2000, 1200) }
   expect moved(wall_with([lowered]), two_lintels, lowered, 0, 100) == window(300, 2500)
 }
+
+test "stretching a low vent's head leaves its sill where it was" {
+  vent = Fixture { ..window(600, 900), shape: :window(500, 120) }
+  expect dragged(wall_with([vent]), two_lintels, 0, :head, 0, 200).shape == :window(700, 320)
+}
