@@ -89,6 +89,13 @@ pub fn moved(wall: Wall, lintels: [Lintel], fixture: Fixture, dx: Int, dy: Int) 
 }
 
 fn stretched(wall: Wall, shape: Shape, head_rise: Int, sill_rise: Int) -> Shape {
+  // The edge that isn't held stays where it was, if the hole is within the wall's height.
+  claim if shape is :window(head, height) and height <= head <= wall.height {
+    result is :window(new_head, new_height)
+      and (head_rise != 0 or new_head == head)
+      and (sill_rise != 0 or new_head - new_height == head - height)
+  }
+
   match shape {
     :door(head) => :door(within(head + head_rise, smallest_hole, wall.height))
     :window(head, height) => {
