@@ -99,8 +99,9 @@ fn stretched(wall: Wall, shape: Shape, head_rise: Int, sill_rise: Int) -> Shape 
   match shape {
     :door(head) => :door(within(head + head_rise, smallest_hole, wall.height))
     :window(head, height) => {
-      sill = within(head - height + sill_rise, 0, head - smallest_hole)
-      top = within(head + head_rise, sill + smallest_hole, wall.height)
+      smallest = min(smallest_hole, height)
+      sill = within(head - height + sill_rise, 0, head - smallest)
+      top = within(head + head_rise, sill + smallest, wall.height)
       :window(top, top - sill)
     }
     :junction => :junction
