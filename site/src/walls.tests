@@ -68,3 +68,12 @@ test "the list for all walls has the last of many, and that wall's warnings" {
   expect tab.texts(css(".whole-job > .muted"))[0]
     .starts_with("{11 * 16 + last_wall} pieces for 12 walls.")
 }
+
+test "Redo shows the wall that it changes" {
+  tab = open_tab("/")
+  enter(tab, "Length", "5400")
+  tab.click(role(:tab, "Bathroom"))
+  tab.click("Undo")
+  tab.click("Redo")
+  expect tab.value("Wall name") == "North" and tab.value("Length") == "5400"
+}
