@@ -1,4 +1,6 @@
+import json
 import test_tabs { css, open_tab, role }
+import ./rules/job { Job, example_job }
 import ./steps { chain, enter, rows }
 
 with test_tabs
@@ -76,4 +78,30 @@ test "Redo shows the wall that it changes" {
   tab.click("Undo")
   tab.click("Redo")
   expect tab.value("Wall name") == "North" and tab.value("Length") == "5400"
+}
+
+type Move = edit_wall | other_wall | undo | redo
+
+test "however walls are edited, switched, undone and redone, none changes out of sight" (
+  moves: [Move; 8],
+) {
+  set_time_limit(3m)
+  tab = open_tab("/")
+  var before = example_job()
+  for step, move in moves {
+    match move {
+      :edit_wall => enter(tab, "Length", "{7000 + step}")
+      :other_wall =>
+        tab.click(role(:tab, if tab.value("Wall name") == "North" { "Bathroom" } else { "North" }))
+      :undo => tab.press_in("Add door", "ctrl+z")
+      :redo => tab.press_in("Add door", "ctrl+shift+z")
+    }
+
+    after = json.decode<Job>(tab.stored(:unsent, "job") else continue)
+    for index, wall in after.walls {
+      expect wall == before.walls[index] or wall.name == tab.value("Wall name")
+    }
+
+    before = after
+  }
 }
