@@ -6,7 +6,6 @@ import ./rules/frame { Frame }
 import ./rules/job { Job, example_job }
 import ./rules/wall { Fixture, Wall }
 
-// Undo goes back to the wall that was changed, so that the builder sees what it did.
 data Snapshot { job: Job, wall_index: Int, selected: Int? }
 
 // Only `:unsent` outlasts a crash. Earlier versions of the page saved the job in `:local`, so that
@@ -105,10 +104,18 @@ fn snapshot() -> Snapshot {
   Snapshot { job: @current_job, wall_index: @wall_index, selected: @selected }
 }
 
+// Undo and Redo go to the wall that they change, so that the builder sees what they did. That may
+// not be the one that was open when the snapshot was taken.
 fn restore(earlier: Snapshot) {
+  var changed = List<Int>()
+  for index, wall in earlier.job.walls {
+    if @current_job.walls.get(index) != wall { changed.push(index) }
+  }
+
+  shown = if changed is [only] { only } else { earlier.wall_index }
   @store.set(earlier.job)
-  choose_wall(earlier.wall_index)
-  select(earlier.selected)
+  choose_wall(shown)
+  if shown == earlier.wall_index { select(earlier.selected) }
 }
 
 // Another tab has changed the job, so an undo or a drop here would erase its work.
