@@ -51,3 +51,14 @@ test "Backspace in the lintel table doesn't remove the window that was last sele
   tab.press_in("Add row", "backspace")
   expect chain(tab) == "780 1510 1550 890 1270 6000 2700"
 }
+
+test "a row that's half typed is still there after a look at another list" {
+  tab = open_tab("/")
+  tab.click("Lintel table")
+  fields = ["Span", "Lintel depth", "Lintel thickness", "Lintel grade"]
+  for field in fields { tab.type(field, "200") }
+
+  tab.click("Cutting list")
+  tab.click("Lintel table")
+  for field in fields { expect tab.value(field) == "200" }
+}
