@@ -97,14 +97,15 @@ fn remove_row(index: Int) {
   state.change_job(it => { _ = it.lintels.remove(index) })
 }
 
-// The fields start blank, since a size that the page filled in could pass for the engineer's.
-view NewRow() {
-  var span: Span? = none
-  var depth: Side? = none
-  var thickness: Side? = none
-  var grade = ""
-  var jambs: Jambs? = none
+// The row that's being typed, which is kept while another list is shown. It starts blank, since a
+// size that the page filled in could pass for the engineer's.
+var span: Span? = none
+var depth: Side? = none
+var thickness: Side? = none
+var grade = ""
+var jambs: Jambs? = none
 
+view NewRow() {
   fn entered() -> Lintel? {
     Lintel {
       span: try @span,
