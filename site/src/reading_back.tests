@@ -12,9 +12,10 @@ import ./rules/warnings { warnings }
 
 with test_tabs
 
+// A test can't fill `:unsent` before the page loads, so the job comes in as an earlier version's.
 fn open_job(job: Job) -> BrowserTab {
   tab = open_blank_tab()
-  tab.store(:unsent, "job", json.encode(job))
+  tab.store(:local, "job", json.encode(job))
   tab.visit("/")
   tab
 }
