@@ -6,6 +6,15 @@ It does no engineering, and checks nothing against AS 1684. The sizes that it st
 
 It's written in Stet, whose pages are experimental. It has been tried only in Chromium.
 
+## Questions for the owner
+
+- **Should a thin lintel's packing be in the cutting list?** For now it's a note under the drawing, since blocks at the sheet joins and a full-length piece would both do.
+- **Should a fixture that fits be framed when it clashes only with one that doesn't?** For now both are left out and flagged.
+- **Should a window be allowed above a door or another window?** For now the two clash.
+- **Should a very small piece be avoided, or flagged?** A lintel that's 5 under the top plate gets jack studs 5 long, and a packer can be 1 thick.
+- **Should each face have its own sheet layout?** For now a wall has one, so a lining that starts again at an adjoining wall may have joins that aren't backed.
+- **Should a file that lacks a size be refused?** Only one that was edited by hand can. For now it gets the page's made-up size, even if the job says that its sizes are confirmed.
+
 ## Using it
 
     stet run --watch    # serves it at http://127.0.0.1:8080, with Node 22.15 or later
@@ -48,7 +57,7 @@ These are only tested.
 - On the same walls: where plates are joined and lapped, the 900 mm between an adjoining wall's blocks, the order of the marks, and that no fixture is framed twice.
 - By example: that bays are equal and noggings are even and staggered, what each piece is called, the reason that a warning gives, and rounding totals up to metres.
 - Adding, snapping and stretching fixtures, by mouse, finger and keys, and undo.
-- All that the page draws, saves and prints. Page tests open awkward and generated jobs, and read the drawing, the lists, the marks and the warnings back against their frames.
+- All that the page draws, saves and prints. Page tests open awkward and generated jobs, and read the drawing, the lists, the marks, the packing notes and the warnings back against their frames. That a job outlasts a killed browser has been tried only by hand.
 
 A measurement's limits are checked as it's typed, or read from a file or the browser's storage.
 
@@ -59,7 +68,7 @@ To check it all, run `stet prove --thorough` and `stet test --thorough --scripts
 The brief leaves these open, so check them against your engineer's details.
 
 - An opening is measured by its hole in the frame, and heights are from the underside of the bottom plate. A row's span is compared with the hole's width.
-- A lintel sits at the head, on as many jamb studs as its row says, with a king stud at each end. The whole job has one lintel table.
+- A lintel sits at the head, on as many jamb studs as its row says, with a king stud at each end. One that's thinner than the wall is set flush with one face. The whole job has one lintel table.
 - An opening has room if its jambs and kings are inside the wall, its lintel is under the top plates, and a window's sill trimmer is above the bottom plate. A lintel with no size needs 20 mm, and gets the most jambs of any row. Two openings need room for one king between their jambs, and an adjoining wall can't end in a hole.
 - A wall is framed as if what has no room weren't there. Two fixtures that clash are both left out, even if one of them has no room for another reason.
 - Sheets have one layout for each wall, running both ways from "Sheets start at". If the cladding and the lining break at different places, only the layout that you enter is backed. Horizontal sheet joins aren't backed.
