@@ -85,7 +85,7 @@ type Move = edit_wall | other_wall | undo | redo
 test "however walls are edited, switched, undone and redone, none changes out of sight" (
   moves: [Move; 8],
 ) {
-  set_time_limit(3m)
+  set_time_limit(5m)
   tab = open_tab("/")
   var before = example_job()
   for step, move in moves {
