@@ -6,8 +6,8 @@ import ./packing { Packing, packings, reaches_both_faces }
 import ./plates { plates }
 import ./posts { Row, has_no_wide_gap }
 import ./promises {
-  has_entered_size, has_room, is_between_ends, is_bridged, is_hole_of, is_lintel_of, is_plate_level,
-  is_timber_or_hole, needs_backing,
+  has_entered_size, has_room, is_between_ends, is_bridged, is_full_depth, is_hole_of, is_lintel_of,
+  is_plate_level, is_timber_or_hole, needs_backing,
 }
 import ./set_out { set_out }
 import ./timber { Timber }
@@ -66,6 +66,9 @@ pub fn Frame.new(wall: Wall, lintels: [Lintel]) -> Frame {
 
   // That's so on both faces, once the builder has packed out the lintels that he's told to.
   claim every timber in result.timbers { reaches_both_faces(wall, timber, result.packings) }
+
+  // The timber on each face is the frame's own, and so is in the cutting list.
+  claim every timber in result.timbers { is_full_depth(wall, result.timbers, timber) }
 
   // No bay that's 30 or more wide is clear for more than the nogging spacing.
   claim every i in 1..result.row.posts.size {

@@ -121,6 +121,22 @@ pub spec fn through_wall(timber: Timber) -> Int? {
   if timber.role == :lintel { section.thickness } else { section.depth }
 }
 
+spec fn are_side_by_side(a: Timber, b: Timber) -> Bool {
+  a.role != b.role and (a.left, a.right, a.bottom, a.top) == (b.left, b.right, b.bottom, b.top)
+}
+
+// Whether a timber reaches both faces of the wall, by itself or with one that lies beside it. A
+// lintel with no size is flagged instead.
+pub spec fn is_full_depth(wall: Wall, timbers: [Timber], timber: Timber) -> Bool {
+  through = through_wall(timber) else return true
+  through >= wall.sizes.depth
+    or (any other in timbers {
+      are_side_by_side(timber, other)
+        and through_wall(other) is some(rest)
+        and through + rest == wall.sizes.depth
+    })
+}
+
 pub spec fn is_between_ends(wall: Wall, timber: Timber) -> Bool {
   0 <= timber.left < timber.right <= wall.length
 }
