@@ -8,7 +8,6 @@ It's written in Stet, whose pages are experimental. It has been tried only in Ch
 
 ## Questions for the owner
 
-- **Should a thin lintel's packing be in the cutting list?** For now it's a note under the drawing, since blocks at the sheet joins and a full-length piece would both do.
 - **Should a fixture that fits be framed when it clashes only with one that doesn't?** For now both are left out and flagged.
 - **Should a window be allowed above a door or another window?** For now the two clash.
 - **Should a very small piece be avoided, or flagged?** A lintel that's 5 under the top plate gets jack studs 5 long, and a packer can be 1 thick.
@@ -34,7 +33,7 @@ These are proved, for every wall and table that the page accepts.
 - **Each door, window and adjoining wall is framed where you put it if it has room, and is flagged if it hasn't.** There are no other holes. Every warning is of a problem that the fixture it names really has.
 - **Studs are never further apart than the spacing,** centre to centre. That holds at every height: each line of studs is timber all the way up, except where it crosses a door's or a window's hole. A thin packer never stands in for a stud.
 - **Every vertical sheet edge has timber behind it,** for the wall's whole height, except in a hole. That's at least 15 mm on each side of a join, at the wall's ends and beside each framed opening, and 25 mm in the corners of each framed adjoining wall.
-- **Every piece that has a size reaches both faces of the wall, or has a note to pack it out** by just what it lacks. Only a lintel can fall short.
+- **That timber is on both faces of the wall.** Of the pieces that have a size, only a lintel can be thinner than the wall. It then has packing beside it for its whole length and depth, as thick as what it lacks and in the wall's grade, and a note on how to set the two. Nothing else has packing.
 - **An opening that's wider than the table covers is flagged, and its lintel has no size.** Any other framed opening's lintel has the size of the shortest row that covers it, or the deeper of two that tie. One that's thicker than the wall is flagged.
 - **Every other piece has the size that you entered for its part,** apart from a packer, which is thinner than a stud. The plates run the wall's whole length, in pieces no longer than "Longest plate", and nothing sticks out past an end.
 - **No bay is clear for more than the nogging spacing,** unless it's under 30 mm wide. That's measured between the faces of the plates, noggings, sill trimmers and lintels, and leaves out holes.
@@ -46,14 +45,13 @@ These are proved, for every wall and table that the page accepts.
 This is where the proofs stop.
 
 - They're about the frame, the lists and the marks as values. No claim says what the page draws from them.
-- Behind a lintel that's thinner than the wall, one face has timber only once you've packed it out. That packing is a note, and isn't drawn or listed.
 - A lintel with no size is drawn in red, and fills all the room up to the top plate. It counts as timber too, so spacing, backing and noggings mean nothing above that opening until it has a size.
 - They say that there's timber where it's needed, and not that there's none where it shouldn't be.
 - The claims about lists and marks are about calls that return. Their limits, such as 15 mm, are this README's, and nothing proves that those are enough.
 
 These are only tested.
 
-- That no two timbers overlap, none crosses a hole, each lintel rests on its row's number of jambs between full-height timbers, and each window has a sill trimmer. These are tried on generated, crowded walls of any height, sizes and lintel table, with their fixtures in any order.
+- That no two timbers overlap (so no lintel is packed twice), none crosses a hole, each lintel rests on its row's number of jambs between full-height timbers, and each window has a sill trimmer. These are tried on generated, crowded walls of any height, sizes and lintel table, with their fixtures in any order.
 - On the same walls: where plates are joined and lapped, the 900 mm between an adjoining wall's blocks, the order of the marks, and that no fixture is framed twice.
 - By example: that bays are equal and noggings are even and staggered, what each piece is called, the reason that a warning gives, and rounding totals up to metres.
 - Adding, snapping and stretching fixtures, by mouse, finger and keys, and undo.
@@ -68,7 +66,7 @@ To check it all, run `stet prove --thorough` and `stet test --thorough --scripts
 The brief leaves these open, so check them against your engineer's details.
 
 - An opening is measured by its hole in the frame, and heights are from the underside of the bottom plate. A row's span is compared with the hole's width.
-- A lintel sits at the head, on as many jamb studs as its row says, with a king stud at each end. One that's thinner than the wall is set flush with one face. The whole job has one lintel table.
+- A lintel sits at the head, on as many jamb studs as its row says, with a king stud at each end. One that's thinner than the wall is set flush with one face, and its lintel packing with the other, whether or not a join crosses it. The packing is drawn as a dashed outline inside the lintel, counts in the metres of its size, and has no plate mark. The whole job has one lintel table.
 - An opening has room if its jambs and kings are inside the wall, its lintel is under the top plates, and a window's sill trimmer is above the bottom plate. A lintel with no size needs 20 mm, and gets the most jambs of any row. Two openings need room for one king between their jambs, and an adjoining wall can't end in a hole.
 - A wall is framed as if what has no room weren't there. Two fixtures that clash are both left out, even if one of them has no room for another reason.
 - Sheets have one layout for each wall, running both ways from "Sheets start at". If the cladding and the lining break at different places, only the layout that you enter is backed. Horizontal sheet joins aren't backed.

@@ -88,7 +88,7 @@ test "an entry that's left unfinished goes to the fixture that it was typed for"
 
 test "the figures are those of the wall that's drawn" {
   tab = open_tab("/")
-  expect tab.texts(css(".figures dd")) == ["590 of 600 allowed", "4 of 4", "2 of 2", "46"]
+  expect tab.texts(css(".figures dd")) == ["590 of 600 allowed", "4 of 4", "2 of 2", "48"]
   enter(tab, "Stud spacing", "450")
   expect tab.texts(css(".figures dd"))[0] == "443 of 450 allowed"
 }

@@ -14,20 +14,22 @@ test "the example wall's cutting list is the one that was worked out by hand" {
     "6|Jamb stud|90 × 45 MGP10|2055|6",
     "7|Lintel|190 × 45 MGP10|1690|1",
     "8|Lintel|90 × 45 MGP10|980|1",
-    "9|Sill trimmer|90 × 45 MGP10|1510|1",
-    "10|Sill stud|90 × 45 MGP10|810|2",
-    "11|Jack stud|90 × 45 MGP10|420|3",
-    "12|Jack stud|90 × 45 MGP10|320|6",
-    "13|Nogging|90 × 45 MGP10|545|2",
-    "14|Nogging|90 × 45 MGP10|510|1",
-    "15|Nogging|90 × 45 MGP10|343|1",
-    "16|Nogging|90 × 45 MGP10|342|1",
-    "17|Nogging|90 × 45 MGP10|263|1",
-    "18|Nogging|90 × 45 MGP10|127|1",
-    "19|Junction block|90 × 45 MGP10|70|2",
-    "20|Junction block|90 × 45 MGP10|45|2",
+    "9|Lintel packing|190 × 45 MGP10|1690|1",
+    "10|Lintel packing|90 × 45 MGP10|980|1",
+    "11|Sill trimmer|90 × 45 MGP10|1510|1",
+    "12|Sill stud|90 × 45 MGP10|810|2",
+    "13|Jack stud|90 × 45 MGP10|420|3",
+    "14|Jack stud|90 × 45 MGP10|320|6",
+    "15|Nogging|90 × 45 MGP10|545|2",
+    "16|Nogging|90 × 45 MGP10|510|1",
+    "17|Nogging|90 × 45 MGP10|343|1",
+    "18|Nogging|90 × 45 MGP10|342|1",
+    "19|Nogging|90 × 45 MGP10|263|1",
+    "20|Nogging|90 × 45 MGP10|127|1",
+    "21|Junction block|90 × 45 MGP10|70|2",
+    "22|Junction block|90 × 45 MGP10|45|2",
   ]
-  expect tab.texts(css(".totals li")) == ["90 × 45 MGP10 71.4 m", "190 × 45 MGP10 1.7 m"]
+  expect tab.texts(css(".totals li")) == ["90 × 45 MGP10 72.3 m", "190 × 45 MGP10 3.4 m"]
 }
 
 test "each line has as many timbers on the drawing as it says, tagged with its number" {
@@ -59,7 +61,7 @@ test "a lintel that the table doesn't cover is listed with no size" {
   tab.focus("Window W1")
   enter(tab, "Opening width", "2200")
   expect rows(tab).has("7|Lintel|NO SIZE|2380|1")
-  expect rows(tab).has("9|Sill trimmer|70 × 45 F7|2200|1")
+  expect rows(tab).has("10|Sill trimmer|70 × 45 F7|2200|1")
 }
 
 fn marks_on(tab: BrowserTab, plate: Str) -> Text {

@@ -1,6 +1,6 @@
 // The timber that makes up a lintel's thickness, as the builder sees it on the page.
 import test_tabs { BrowserTab, css, open_tab, role }
-import ./steps { rows }
+import ./steps { enter, rows }
 
 with test_tabs
 
@@ -21,4 +21,41 @@ test "each of the example's thin lintels has its packing listed and counted" {
   tab.click("All walls")
   expect listed(tab, "Lintel packing")
     == ["190 × 45 MGP10|1690|1", "90 × 45 MGP10|980|1", "90 × 25 MGP10|860|1"]
+}
+
+test "a lintel that's at least as thick as its wall has no packing and no note" {
+  thickness = each(90, 100)
+  tab = open_tab("/")
+  tab.click("Lintel table")
+  enter(tab, "Row 3 thickness", "{thickness}")
+  tab.click("Cutting list")
+  expect listed(tab, "Lintel packing") == ["90 × 45 MGP10|980|1"] and pieces_to_cut(tab) == "47"
+  expect tab.texts(css(".packing")) == [
+    "D1's lintel is 45 thinner than the wall. Set it flush with one face, and its packing flush with the other.",
+  ]
+  expect tab.is_visible("W1's lintel is {thickness} thick, and would stand out from this wall.")
+    == (thickness == 100)
+}
+
+test "the drawing has a key to its dashed outlines only while it has packing" {
+  tab = open_tab("/")
+  key = "A dashed outline is packing, hidden behind the lintel."
+  expect tab.texts(css(".packing-key")) == [key]
+  tab.click("Print site sheets")
+  expect tab.texts(css(".site-sheet .packing-key")) == [key, key]
+  tab.click("Close")
+  tab.click("Add wall")
+  expect tab.count(css(".packing-key")) == 0
+}
+
+test "packing has its own number, which stays off the lintel however long the wall is" {
+  tab = open_tab("/")
+  enter(tab, "Length", each("6000", "20000"))
+  tab.click("Item numbers")
+  number = rows(tab).find_where(row => row.contains("|Lintel packing|90 ")) else panic("D1 has it")
+  tag = tab.bounding_box(css(".tag", text: "{number + 1}"))
+  label = tab.bounding_box(css(".lintel-label", text: "90 × 45 MGP10"))
+
+  // The tag's disc hangs at the bottom of its line, and is as tall as the tag is wide.
+  expect tag.y + tag.height - tag.width > label.y + label.height
 }

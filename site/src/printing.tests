@@ -17,7 +17,7 @@ test "the printout has each wall's list and marks, and nothing else of the page"
     "All walls: cutting list",
   ]
   expect rows(tab, selector: ".site-sheet:nth-of-type(1)") == on_screen
-  expect tab.count(css(".site-sheet:nth-of-type(1) .tag")) == 46
+  expect tab.count(css(".site-sheet:nth-of-type(1) .tag")) == 48
   expect tab.count(css(".site-sheet:nth-of-type(2) .mark")) == 41
   expect not tab.is_visible("Close") and not tab.is_visible(css("#board"))
 }
@@ -48,8 +48,8 @@ test "a lintel that's thinner than its wall is to be packed out, on the page and
   tab = open_tab("/")
   enter(tab, "Timber depth", "140")
   notes: List<Text> = [
-    "W1's lintel is 95 thinner than the wall. Set it flush with one face, and pack out the other behind any sheet edge. That packing isn't in the cutting list.",
-    "D1's lintel is 95 thinner than the wall. Set it flush with one face, and pack out the other behind any sheet edge. That packing isn't in the cutting list.",
+    "W1's lintel is 95 thinner than the wall. Set it flush with one face, and its packing flush with the other.",
+    "D1's lintel is 95 thinner than the wall. Set it flush with one face, and its packing flush with the other.",
   ]
   expect tab.texts(css(".bench .packing")) == notes
   tab.click("Print site sheets")

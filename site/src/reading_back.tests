@@ -101,10 +101,10 @@ fn expect_marked(tab: BrowserTab, within: Str, wall: Wall, frame: Frame) {
   }
 }
 
-// Seen from above, each piece reaches both faces of the wall, or a note says how far short it is.
-fn expect_both_faces_backed(tab: BrowserTab, within: Str, wall: Wall, frame: Frame) {
+// Each piece that's thinner than the wall has a note, which says how far short it is.
+fn expect_packing_notes(tab: BrowserTab, within: Str, wall: Wall, frame: Frame) {
   var shortfalls = List<Text>()
-  for timber in frame.timbers {
+  for timber in frame.timbers.filter(it => it.role != :lintel_packing) {
     section = timber.section else continue
     through = if timber.role == :lintel { section.thickness } else { section.depth }
     if through >= wall.sizes.depth { continue }
@@ -124,7 +124,7 @@ fn expect_first_wall_shown(job: Job) {
   frame = Frame(wall, job.lintels)
   expect_drawn(tab, "#board", wall, frame)
   expect_listed(tab, ".lists", frame.timbers)
-  expect_both_faces_backed(tab, ".bench", wall, frame)
+  expect_packing_notes(tab, ".bench", wall, frame)
   expect tab.count(css(".handle")) == wall.fixtures.size
   expect tab.texts(css(".warnings p")) == warnings(wall, job.lintels).map(it => it.text())
   tab.click("Plate marks")
@@ -196,7 +196,7 @@ test "the printout has each of many walls just as it's framed, and then all of t
     marks_sheet = ".site-sheet:nth-of-type({2 * index + 2})"
     expect_drawn(tab, list_sheet, wall, frame)
     expect_listed(tab, list_sheet, frame.timbers)
-    expect_both_faces_backed(tab, list_sheet, wall, frame)
+    expect_packing_notes(tab, list_sheet, wall, frame)
     expect tab.count(css("{list_sheet} .tag")) == frame.timbers.size
     expect_marked(tab, marks_sheet, wall, frame)
     for sheet in [list_sheet, marks_sheet] {

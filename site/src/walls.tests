@@ -45,7 +45,7 @@ test "the list for all walls adds up their timbers" {
     "3|Top plate|90 × 45 MGP10|6000|4",
     "4|Top plate|70 × 35 MGP10|3000|1",
   ]
-  expect tab.texts(css(".totals li"))[0] == "90 × 45 MGP10 143.5 m"
+  expect tab.texts(css(".totals li"))[0] == "90 × 45 MGP10 145.5 m"
 }
 
 test "the list for all walls has the last of many, and that wall's warnings" {

@@ -16,6 +16,13 @@ fn overlaps(a: Timber, left: Int, right: Int, bottom: Int, top: Int) -> Bool {
   a.left < right and left < a.right and a.bottom < top and bottom < a.top
 }
 
+// A lintel and its packing are in one place on the drawing, but each has its own face of the wall.
+fn share_the_depth(wall: Wall, a: Timber, b: Timber) -> Bool {
+  (some(first), some(second)) = (a.section, b.section) else return false
+  (a.role, b.role) is (:lintel, :lintel_packing) | (:lintel_packing, :lintel)
+    and first.thickness + second.thickness <= wall.sizes.depth
+}
+
 fn expect_apart(wall: Wall, lintels: [Lintel]) {
   timbers = Frame(wall, lintels).timbers.sorted_by(it => it.left)
   for i, it in timbers {
@@ -23,6 +30,7 @@ fn expect_apart(wall: Wall, lintels: [Lintel]) {
     for other in timbers[i + 1..] {
       if other.left >= it.right { break }
       expect not overlaps(other, it.left, it.right, it.bottom, it.top)
+        or share_the_depth(wall, it, other)
     }
 
     if it.role is :top_plate | :bottom_plate {

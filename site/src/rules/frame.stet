@@ -2,12 +2,12 @@
 import ./lintels { Lintel }
 import ./noggings { noggings }
 import ./openings { Opening, fitted, opening_for }
-import ./packing { Packing, packings, reaches_both_faces }
+import ./packing { Packing, packings }
 import ./plates { plates }
 import ./posts { Row, has_no_wide_gap }
 import ./promises {
   has_entered_size, has_room, is_between_ends, is_bridged, is_full_depth, is_hole_of, is_lintel_of,
-  is_plate_level, is_timber_or_hole, needs_backing,
+  is_packing_of, is_plate_level, is_timber_or_hole, needs_backing,
 }
 import ./set_out { set_out }
 import ./timber { Timber }
@@ -64,11 +64,13 @@ pub fn Frame.new(wall: Wall, lintels: [Lintel]) -> Frame {
     if needs_backing(wall, result.openings, result.junctions, x) { result.is_backed(wall, x) }
   }
 
-  // That's so on both faces, once the builder has packed out the lintels that he's told to.
-  claim every timber in result.timbers { reaches_both_faces(wall, timber, result.packings) }
-
-  // The timber on each face is the frame's own, and so is in the cutting list.
+  // That's so on both faces, with only the frame's own timber, which is all in the cutting list.
   claim every timber in result.timbers { is_full_depth(wall, result.timbers, timber) }
+
+  // The builder is told how to set each piece of packing.
+  claim every timber in result.timbers {
+    if timber.role == :lintel_packing { result.packings.any(it => it.timber == timber) }
+  }
 
   // No bay that's 30 or more wide is clear for more than the nogging spacing.
   claim every i in 1..result.row.posts.size {
@@ -105,9 +107,10 @@ pub fn Frame.new(wall: Wall, lintels: [Lintel]) -> Frame {
     }
   }
 
-  // No piece has a size that the builder didn't enter for it.
+  // No piece has a size that the builder didn't enter for it, or that doesn't follow from those.
   claim every timber in result.timbers {
     has_entered_size(wall, timber)
+      or (any beam in result.timbers { is_packing_of(wall, timber, beam) })
       or (any index, fixture in wall.fixtures {
         is_lintel_of(wall, lintels, timber, fixture) and has_room(wall, lintels, index)
       })
@@ -120,14 +123,22 @@ pub fn Frame.new(wall: Wall, lintels: [Lintel]) -> Frame {
   openings = fixtures.filter_map(fixture => opening_for(wall, lintels, fixture))
   junctions = fixtures.filter(fixture => fixture.shape is :junction)
   row = set_out(wall, openings, junctions)
+  packed = packings(wall, openings)
   timbers = studwork(wall, openings, row.posts)
     + plates(wall, row, openings)
     + noggings(wall, row, openings, junctions)
+    + packed.map(it => it.timber)
   prove every index, fixture in wall.fixtures {
     if has_room(wall, lintels, index) and opening_for(wall, lintels, fixture) is some(opening) {
       timbers.has(lintel(opening)) and is_lintel_of(wall, lintels, lintel(opening), fixture)
     }
   }
+
+  prove every it in packed {
+    timbers.has(it.timber) and is_full_depth(wall, timbers, it.timber)
+  }
+
+  prove every opening in openings { is_full_depth(wall, timbers, lintel(opening)) }
 
   prove every from in 0..wall.length - widest_gap {
     any x in from..=from + widest_gap { row.is_solid_at(x) }
@@ -135,7 +146,7 @@ pub fn Frame.new(wall: Wall, lintels: [Lintel]) -> Frame {
     has_no_wide_gap(row, wall.sizes.spacing, from)
   }
 
-  Frame { openings, junctions, row, timbers, packings: packings(wall, openings) }
+  Frame { openings, junctions, row, timbers, packings: packed }
 }
 
 // Whatever counts as room, nothing that the builder entered goes missing without a warning.

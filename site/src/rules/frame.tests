@@ -26,6 +26,11 @@ test "a wide door has two jambs a side, and nothing under it" {
   expect boxes(wall, :sill) == [] and boxes(wall, :sill_stud) == []
 }
 
+test "a thin lintel is packed for its whole length and depth, even if no join crosses it" {
+  wall = wall_with([window(1400, 800)])
+  expect boxes(wall, :lintel_packing) == [(1355, 2245, 2100, 2190)]
+}
+
 test "a sliver between a jamb and the end stud is packed" {
   expect boxes(wall_with([door(110, 900)]), :packer) == [(45, 65, 45, 2610)]
 }
@@ -84,6 +89,7 @@ test "each part is cut from the size that was entered for it" {
   for timber in timbers {
     expect timber.section?.text() == match timber.role {
       :lintel => "150 × 63 LVL"
+      :lintel_packing => "150 × 7 F7"
       :top_plate | :bottom_plate => "70 × 50 F7"
       :packer => "70 × 10 F7"
       else => "70 × 35 F7"

@@ -115,10 +115,11 @@ spec fn drawn_thickness(timber: Timber) -> Int {
   if stands_up(timber.role) { timber.right - timber.left } else { timber.top - timber.bottom }
 }
 
-// How far a timber reaches from one face of the wall towards the other. A lintel stands on edge.
-pub spec fn through_wall(timber: Timber) -> Int? {
+// How far a timber reaches from one face of the wall towards the other. A lintel and its packing
+// stand on edge.
+spec fn through_wall(timber: Timber) -> Int? {
   section = try timber.section
-  if timber.role == :lintel { section.thickness } else { section.depth }
+  if timber.role is :lintel | :lintel_packing { section.thickness } else { section.depth }
 }
 
 spec fn are_side_by_side(a: Timber, b: Timber) -> Bool {
@@ -142,11 +143,11 @@ pub spec fn is_between_ends(wall: Wall, timber: Timber) -> Bool {
 }
 
 // Whether a piece has the size that the builder entered for its part, both as it's drawn and as
-// it's listed. A lintel's size comes from the table instead.
+// it's listed. The sizes of a lintel and its packing come from the table instead.
 pub spec fn has_entered_size(wall: Wall, timber: Timber) -> Bool {
   (sizes, thickness) = (wall.sizes, drawn_thickness(timber))
   suits_its_part = match timber.role {
-    :lintel => false
+    :lintel | :lintel_packing => false
     :top_plate | :bottom_plate =>
       thickness == sizes.plate and drawn_length(timber) <= sizes.longest_plate
     :packer => 0 < thickness < sizes.stud
@@ -179,6 +180,20 @@ pub spec fn is_lintel_of(wall: Wall, lintels: [Lintel], timber: Timber, fixture:
     and timber.bottom == hole_levels(fixture).1
     and timber.left == fixture.left - jambs_width(wall, lintels, fixture)
     and timber.right == fixture.left + fixture.width + jambs_width(wall, lintels, fixture)
+}
+
+pub spec fn is_thin_lintel(wall: Wall, timber: Timber) -> Bool {
+  timber.role == :lintel and timber.section is some(beam) and beam.thickness < wall.sizes.depth
+}
+
+// Packing lies beside the whole of a thin lintel, and is as thick as what the lintel lacks.
+pub spec fn is_packing_of(wall: Wall, timber: Timber, lintel: Timber) -> Bool {
+  is_thin_lintel(wall, lintel)
+    and timber.role == :lintel_packing
+    and are_side_by_side(timber, lintel)
+    and lintel.section is some(beam)
+    and timber.section is some(section)
+    and is_section(section, beam.depth, wall.sizes.depth - beam.thickness, wall.sizes.grade)
 }
 
 // Whether every stretch of the bay that's taller than the nogging spacing has a timber across it,

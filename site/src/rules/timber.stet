@@ -1,19 +1,20 @@
 // One piece of a frame. The drawing and the cutting list are both made from a list of these.
 
-pub table Role  | label: Str       | is_upright: Bool | letter: Str {
-  bottom_plate  | "Bottom plate"   | false            | ""
-  top_plate     | "Top plate"      | false            | ""
-  stud          | "Common stud"    | true             | "X"
-  king          | "King stud"      | true             | "K"
-  junction_stud | "Junction stud"  | true             | "T"
-  jamb          | "Jamb stud"      | true             | "J"
-  lintel        | "Lintel"         | false            | ""
-  sill          | "Sill trimmer"   | false            | ""
-  sill_stud     | "Sill stud"      | true             | "S"
-  jack          | "Jack stud"      | true             | "C"
-  packer        | "Packer"         | true             | "P"
-  nogging       | "Nogging"        | false            | ""
-  block         | "Junction block" | false            | ""
+pub table Role   | label: Str       | is_upright: Bool | letter: Str {
+  bottom_plate   | "Bottom plate"   | false            | ""
+  top_plate      | "Top plate"      | false            | ""
+  stud           | "Common stud"    | true             | "X"
+  king           | "King stud"      | true             | "K"
+  junction_stud  | "Junction stud"  | true             | "T"
+  jamb           | "Jamb stud"      | true             | "J"
+  lintel         | "Lintel"         | false            | ""
+  lintel_packing | "Lintel packing" | false            | ""
+  sill           | "Sill trimmer"   | false            | ""
+  sill_stud      | "Sill stud"      | true             | "S"
+  jack           | "Jack stud"      | true             | "C"
+  packer         | "Packer"         | true             | "P"
+  nogging        | "Nogging"        | false            | ""
+  block          | "Junction block" | false            | ""
 }
 
 pub data Section { depth: Int, thickness: Int, grade: Text }

@@ -22,4 +22,14 @@ dd { margin: 0; font-size: 1.35rem; font-weight: 650; font-variant-numeric: tabu
 }
 .warnings :global(svg) { flex: none; margin-top: 0.15em; }
 
-.packing { margin: 0; padding: 0.3rem 1.1rem; background: var(--glass); font-size: 0.85em; }
+.packing, .packing-key { margin: 0; padding: 0.3rem 1.1rem; background: var(--glass); font-size: 0.85em; }
+.packing-key span {
+  display: inline-block;
+  width: 3em;
+  height: 1.1em;
+  margin-inline-end: 0.5em;
+  vertical-align: text-bottom;
+  background: var(--beam);
+  outline: 1px dashed var(--pine);
+  outline-offset: -3px;
+}

@@ -35,5 +35,8 @@ pub view Warnings(wall: Wall, lintels: [Lintel]) {
 
 // These aren't warnings, since the wall can be built as it is.
 pub view Packings(frame: Frame) {
+  if not frame.packings.is_empty() {
+    <p class="packing-key"><span></span>"A dashed outline is packing, hidden behind the lintel."</p>
+  }
   for i, packing in frame.packings key i { <p class="packing">{packing.text()}</p> }
 }

@@ -6,17 +6,29 @@ text { fill: var(--ink); text-anchor: middle; dominant-baseline: central; pointe
 .top_plate, .bottom_plate { fill: var(--plate); }
 .king, .jamb, .sill { fill: var(--framing); }
 .lintel { fill: var(--beam); }
+/* Packing is out of sight behind its lintel, so it's a dashed outline, just inside the lintel's. */
+.lintel_packing {
+  fill: none;
+  stroke: var(--pine);
+  stroke-width: 1.25;
+  stroke-dasharray: 4 3;
+  transform: scale(0.98, 0.82);
+  transform-box: fill-box;
+  transform-origin: center;
+}
 .junction_stud, .block { fill: var(--corner); }
 .packer { fill: var(--packer); stroke: var(--packer); }
 .timber.unsized { fill: var(--flag-wash); stroke: var(--flag); stroke-width: 2; stroke-dasharray: 6 4; }
 .timber.lit { fill: var(--chalk); stroke: var(--chalk); stroke-width: 2; }
 
-.lintel-label { fill: #fff; font-weight: 600; }
-.lintel-label.unsized { fill: var(--flag); }
+/* The label's stroke keeps the packing's dashes clear of its letters. */
+.lintel-label { fill: #fff; font-weight: 600; stroke: var(--beam); stroke-width: 0.5em; stroke-linejoin: round; paint-order: stroke; }
+.lintel-label.unsized { fill: var(--flag); stroke: none; }
 .hole { fill: none; }
 .glazed { fill: var(--glass); }
 .adjoining { fill: var(--corner); opacity: 0.35; }
 .sheet-join { stroke: var(--chalk); stroke-dasharray: 7 4; pointer-events: none; }
 .dimension line { stroke: var(--ink); opacity: 0.55; }
 .tag circle { fill: #fff; stroke: var(--grain); stroke-width: 0.75; }
+.tag line { stroke: var(--ink); }
 .tag text { fill: #222; font-weight: 600; }

@@ -121,11 +121,18 @@ view Numbers(timbers: [Timber], lines: [Line], em: Int) {
   for i, timber in timbers key i {
     index = lines.find_where(line => line.cut == cut_of(timber)) else continue
     (x, y) = tag_place(timber)
+    tag_y = tag_aside(timber, em) else y
     <g class="tag" font-size={em * 3 / 4}>
-      <circle cx={x} cy={-y} r={em * 3 / 5}/>
-      <text x={x} y={-y}>"{index + 1}"</text>
+      if tag_y != y { <line x1={x} x2={x} y1={-y} y2={-tag_y}/> }
+      <circle cx={x} cy={-tag_y} r={em * 3 / 5}/>
+      <text x={x} y={-tag_y}>"{index + 1}"</text>
     </g>
   }
+}
+
+// The height of a tag that would hide a lintel's size, and so stands aside on a line to its timber.
+fn tag_aside(timber: Timber, em: Int) -> Int? {
+  if timber.role == :lintel_packing { timber.bottom - em } else { none }
 }
 
 // Tags go at different places along their timbers, so that those on neighbours don't collide.
@@ -134,6 +141,7 @@ fn tag_place(timber: Timber) -> (Int, Int) {
   (x, y) = (timber.left + width / 2, timber.bottom + height / 2)
   match timber.role {
     :lintel | :sill => (timber.left + width / 10, y)
+    :lintel_packing => (timber.left + width * 3 / 4, timber.bottom + height / 8)
     :top_plate => (timber.left + width * (6 + timber.bottom / height % 2) / 14, y)
     :jack => (x, timber.bottom + height * (1 + timber.left / width % 2) / 3)
     _ if timber.role.is_upright => (x, timber.bottom + height * (14 + timber.left / width % 3) / 19)
