@@ -2,7 +2,7 @@
 // how they were laid out.
 import ./frame { Frame }
 import ./lintels { Lintel }
-import ./sketches { Sketch }
+import ./sketches { Clearance, Sketch }
 import ./timber { Timber }
 import ./wall { Wall }
 
@@ -100,6 +100,29 @@ test "a tape across the wall finds no gap over the spacing, and no bare join or 
 
     for x in fixings.filter(x => 0 <= x < wall.length) {
       expect spans.any(span => span.0 <= x < span.1)
+    }
+  }
+}
+
+test "a gap that's no more than a stud's thickness has one flat piece, and a larger has uprights" (
+  sketch: Sketch,
+  above: Clearance,
+  below: Clearance,
+) {
+  wall = sketch.tight_wall(above, below)
+  expect_apart(wall, sketch.lintels())
+
+  (bottom, top) = between_plates(wall)
+  timbers = Frame(wall, sketch.lintels()).timbers
+  for beam in timbers.filter(it => it.role is :lintel | :sill) {
+    (from, to) = if beam.role == :lintel { (beam.top, top) } else { (bottom, beam.bottom) }
+    if from == to { continue }
+    inside = timbers.filter(it => overlaps(it, beam.left, beam.right, from, to))
+    if to - from <= wall.sizes.stud {
+      expect inside.map(it => (it.role.is_upright, it.left, it.right, it.bottom, it.top))
+        == [(false, beam.left, beam.right, from, to)]
+    } else {
+      expect inside.all(it => it.role.is_upright or it.role == :nogging)
     }
   }
 }

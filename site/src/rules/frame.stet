@@ -7,7 +7,7 @@ import ./plates { plates }
 import ./posts { Row, has_no_wide_gap }
 import ./promises {
   has_entered_size, has_room, is_between_ends, is_bridged, is_full_depth, is_hole_of, is_lintel_of,
-  is_packing_of, is_plate_level, is_timber_or_hole, needs_backing,
+  is_packing_of, is_plate_level, is_timber_or_hole, is_too_short, needs_backing,
 }
 import ./set_out { set_out }
 import ./timber { Timber }
@@ -115,6 +115,9 @@ pub fn Frame.new(wall: Wall, lintels: [Lintel]) -> Frame {
         is_lintel_of(wall, lintels, timber, fixture) and has_room(wall, lintels, index)
       })
   }
+
+  // Every jack stud and sill stud is long enough to nail.
+  claim every timber in result.timbers { not is_too_short(wall, timber) }
 
   // Nothing sticks out past an end of the wall, where it would be on no strip of marks.
   claim every timber in result.timbers { is_between_ends(wall, timber) }

@@ -115,6 +115,11 @@ spec fn drawn_thickness(timber: Timber) -> Int {
   if stands_up(timber.role) { timber.right - timber.left } else { timber.top - timber.bottom }
 }
 
+// A jack stud or a sill stud that's no longer than it's thick would split at the first nail.
+pub spec fn is_too_short(wall: Wall, timber: Timber) -> Bool {
+  timber.role is :jack | :sill_stud and drawn_length(timber) <= wall.sizes.stud
+}
+
 // How far a timber reaches from one face of the wall towards the other. A lintel and its packing
 // stand on edge.
 spec fn through_wall(timber: Timber) -> Int? {

@@ -1,7 +1,7 @@
 // Makes crowded walls from generated values. A Wall that's generated directly seldom has a fixture
 // that fits, so a sketch places each one in relation to the wall and to its neighbour.
 import random
-import ./lintels { Jambs, Lintel, Side }
+import ./lintels { Jambs, Lintel, Side, lintel_for }
 import ./wall { Fixture, Height, Rise, Sizes, Wall }
 
 type Kind = door | window | junction
@@ -70,6 +70,27 @@ pub fn Sketch.wall(self) -> Wall {
     sheet_start: @start,
     fixtures,
   }
+}
+
+pub type Clearance = Int where 0 <= it <= 100
+
+// The same wall, with each opening stretched to leave only `above` over its lintel, and `below`
+// under its sill trimmer.
+pub fn Sketch.tight_wall(self, above: Clearance, below: Clearance) -> Wall {
+  var wall = @wall()
+  (top, sill) = (wall.stud_top(), @sizes.plate + below + @sizes.stud)
+  for edit fixture in wall.fixtures {
+    depth: Int = lintel_for(@lintels(), fixture.width)?.depth else 20
+    head = Rise.of(top - above - depth) else continue
+    height = Rise.of(head - sill) else continue
+    fixture.shape = match fixture.shape {
+      :door(_) => :door(head)
+      :window(_, _) => :window(head, height)
+      :junction => :junction
+    }
+  }
+
+  wall
 }
 
 fn Sketch.rise(self, level: Level) -> Rise {
