@@ -10,7 +10,7 @@ It's written in Stet, whose pages are experimental. It has been tried only in Ch
 
 - **Should a fixture that fits be framed when it clashes only with one that doesn't?** For now both are left out and flagged.
 - **Should a window be allowed above a door or another window?** For now the two clash.
-- **Should a very small piece be avoided, or flagged?** A lintel that's 5 under the top plate gets jack studs 5 long, and a packer can be 1 thick.
+- **Should a very small piece be avoided, or flagged?** An upright packer can be 1 thick.
 - **Should each face have its own sheet layout?** For now a wall has one, so a lining that starts again at an adjoining wall may have joins that aren't backed.
 - **Should a file that lacks a size be refused?** Only one that was edited by hand can. For now it gets the page's made-up size, even if the job says that its sizes are confirmed.
 
@@ -31,13 +31,14 @@ Your browser keeps one job, and edits can be undone until the page is closed. **
 These are proved, for every wall and table that the page accepts.
 
 - **Each door, window and adjoining wall is framed where you put it if it has room, and is flagged if it hasn't.** There are no other holes. Every warning is of a problem that the fixture it names really has.
-- **Studs are never further apart than the spacing,** centre to centre. That holds at every height: each line of studs is timber all the way up, except where it crosses a door's or a window's hole. A thin packer never stands in for a stud.
+- **Studs are never further apart than the spacing,** centre to centre. That holds at every height: each line of studs is timber all the way up, except where it crosses a door's or a window's hole. A thin upright packer never stands in for a stud.
 - **Every vertical sheet edge has timber behind it,** for the wall's whole height, except in a hole. That's at least 15 mm on each side of a join, at the wall's ends and beside each framed opening, and 25 mm in the corners of each framed adjoining wall.
 - **That timber is on both faces of the wall.** Of the pieces that have a size, only a lintel can be thinner than the wall. It then has packing beside it for its whole length and depth, as thick as what it lacks and in the wall's grade, and a note on how to set the two. Nothing else has packing.
 - **An opening that's wider than the table covers is flagged, and its lintel has no size.** Any other framed opening's lintel has the size of the shortest row that covers it, or the deeper of two that tie. One that's thicker than the wall is flagged.
-- **Every other piece has the size that you entered for its part,** apart from a packer, which is thinner than a stud. The plates run the wall's whole length, in pieces no longer than "Longest plate", and nothing sticks out past an end.
+- **Every other piece has the size that you entered for its part,** apart from lintel packing, an upright packer, which is thinner than a stud, and a flat packer, which is as thick as its gap. The plates run the wall's whole length, in pieces no longer than "Longest plate", and nothing sticks out past an end.
+- **Every jack stud and sill stud is longer than the wall's studs are thick.** A gap of 1 up to that thickness, between a lintel and the top plate or a sill trimmer and the bottom plate, is filled by a flat packer as long as the lintel or the trimmer. There are no other flat packers.
 - **No bay is clear for more than the nogging spacing,** unless it's under 30 mm wide. That's measured between the faces of the plates, noggings, sill trimmers and lintels, and leaves out holes.
-- **Every timber of a frame is in the cutting list exactly once,** with its size and the length that it has in the frame. Each line's quantity is the number of timbers of that part, size and length. The same holds of the list for all walls, and a size's total is the sum of its lines, without packers.
+- **Every timber of a frame is in the cutting list exactly once,** with its size and the length that it has in the frame. Each line's quantity is the number of timbers of that part, size and length. The same holds of the list for all walls, and a size's total is the sum of its lines, without upright or flat packers.
 - **Each upright that's nailed to a plate has exactly one mark on that plate,** on the strip that shows its place, and there are no other marks.
 - **A fixture that's moved goes just where it's sent if that's inside the wall,** and one that's inside can't be moved out. Working out where a drag sends it is only tested.
 - **Framing a wall and finding its warnings always finish,** and never panic.
@@ -51,7 +52,7 @@ This is where the proofs stop.
 
 These are only tested.
 
-- That no two timbers overlap (so no lintel is packed twice), none crosses a hole, each lintel rests on its row's number of jambs between full-height timbers, and each window has a sill trimmer. These are tried on generated, crowded walls of any height, sizes and lintel table, with their fixtures in any order.
+- That no two timbers overlap (so nothing is packed twice, and a flat packer's gap holds no uprights), none crosses a hole, each lintel rests on its row's number of jambs between full-height timbers, and each window has a sill trimmer. These are tried on generated, crowded walls of any height, sizes and lintel table, with their fixtures in any order.
 - On the same walls: where plates are joined and lapped, the 900 mm between an adjoining wall's blocks, the order of the marks, and that no fixture is framed twice.
 - By example: that bays are equal and noggings are even and staggered, what each piece is called, the reason that a warning gives, and rounding totals up to metres.
 - Adding, snapping and stretching fixtures, by mouse, finger and keys, and undo.
@@ -71,6 +72,7 @@ The brief leaves these open, so check them against your engineer's details.
 - A wall is framed as if what has no room weren't there. Two fixtures that clash are both left out, even if one of them has no room for another reason.
 - Sheets have one layout for each wall, running both ways from "Sheets start at". If the cladding and the lining break at different places, only the layout that you enter is backed. Horizontal sheet joins aren't backed.
 - Jambs are placed first, then kings, then the studs beside adjoining walls, and then those behind sheet joins. Each uses timber that's already there if it can, and otherwise stands hard against it. A sliver that has to be solid gets a ripped packer. What's left is divided into equal bays, so 450 spacing behind 1200 sheets comes out at 400.
+- A flat packer is the wall's timber depth × its gap, in the wall's grade. It has no plate mark, and stays out of the metres even when it's as thick as a stud.
 - Noggings divide the studs' height evenly, and are staggered above and below each level. A gap of under 30 mm gets none. One that would run into an opening's frame is left out, or goes on the other side of its level if the spacing needs it. Behind an adjoining wall, blocks at most 900 apart take their place.
 - The bottom plate runs through doorways, to be cut out later. Long plates are joined on the middle of a line of studs. Where they can be, joins are kept clear of openings, and two top plates are lapped by 1200. Plates aren't lapped at corners.
 

@@ -1,4 +1,4 @@
-// The timber that makes up a lintel's thickness, as the builder sees it on the page.
+// Lintel packing and flat packers, as the builder sees them on the page.
 import test_tabs { BrowserTab, css, open_tab, role }
 import ./steps { enter, rows }
 
@@ -58,4 +58,26 @@ test "packing has its own number, which stays off the lintel however long the wa
 
   // The tag's disc hangs at the bottom of its line, and is as tall as the tag is wide.
   expect tag.y + tag.height - tag.width > label.y + label.height
+}
+
+test "a flat packer is drawn, numbered, listed and counted, but isn't in the metres or the marks" {
+  tab = open_tab("/")
+  tab.click("Add wall")
+  tab.click("Add window")
+  for (field, text) in [
+    ("Frame height", "2440"), ("Opening width", "2100"), ("From left end", "750"),
+    ("Head height", "2100"), ("Opening height", "1200"),
+  ] {
+    enter(tab, field, text)
+  }
+
+  expect rows(tab)[9] == "10|Flat packer|90 × 10 MGP10|2280|1"
+  expect listed(tab, "Jack stud") == [] and pieces_to_cut(tab) == "24"
+  expect tab.texts(css(".totals li"))
+    == ["90 × 45 MGP10 38.5 m", "240 × 45 LVL 2.3 m", "240 × 45 MGP10 2.3 m"]
+  expect tab.count(css(`.flat_packer[x="660"][y="-2350"][width="2280"][height="10"]`)) == 1
+  tab.click("Item numbers")
+  expect tab.count(css(".tag", text: "10")) == 1
+  tab.click("Plate marks")
+  expect tab.texts(css(".plate-top .figure")) == ["0", "307", "615", "2940", "3247", "3555"]
 }

@@ -140,7 +140,7 @@ fn awkward_job() -> Job {
     Fixture { name: "Garage", left: 9000, width: 2600, shape: :door(2300) },
     Fixture { name: "Brick", left: 1300, width: 240, shape: :junction },
     Fixture { name: "Lost", left: 19_000, width: 900, shape: :door(2100) },
-    Fixture { name: "Slider", left: 12_200, width: 1800, shape: :door(2100) },
+    Fixture { name: "Slider", left: 12_200, width: 1800, shape: :door(2700) },
   ]
 
   sizes = Sizes { depth: 70, stud: 35, plate: 45, grade: "F7", nogging_spacing: 1000 }

@@ -56,7 +56,8 @@ pub fn cutting_list(timbers: [Timber]) -> List<Line> {
 }
 
 spec fn Line.millimetres_of(self, section: Section) -> Int {
-  if @cut.role != :packer and @cut.section == section { @cut.length * @quantity } else { 0 }
+  is_packer = @cut.role == :packer or @cut.role == :flat_packer
+  if not is_packer and @cut.section == section { @cut.length * @quantity } else { 0 }
 }
 
 // The millimetres of each size that the lines add up to. A packer is ripped from an offcut or a
@@ -68,7 +69,7 @@ pub fn totals(lines: [Line]) -> Map<Section, Int> {
 
   var lengths = Map<Section, Int>()
   for line in lines {
-    if line.cut.role != :packer and line.cut.section is some(section) {
+    if line.cut.role is not :packer | :flat_packer and line.cut.section is some(section) {
       lengths.get_or_insert(section, 0) += line.cut.length * line.quantity
     }
   }

@@ -6,8 +6,9 @@ import ./packing { Packing, packings }
 import ./plates { plates }
 import ./posts { Row, has_no_wide_gap }
 import ./promises {
-  has_entered_size, has_room, is_between_ends, is_bridged, is_full_depth, is_hole_of, is_lintel_of,
-  is_packing_of, is_plate_level, is_timber_or_hole, is_too_short, needs_backing,
+  are_gaps_packed, has_entered_size, has_room, is_between_ends, is_bridged, is_full_depth,
+  is_hole_of, is_lintel_of, is_packing_of, is_plate_level, is_timber_or_hole, is_too_short,
+  needs_backing,
 }
 import ./set_out { set_out }
 import ./timber { Timber }
@@ -118,6 +119,9 @@ pub fn Frame.new(wall: Wall, lintels: [Lintel]) -> Frame {
 
   // Every jack stud and sill stud is long enough to nail.
   claim every timber in result.timbers { not is_too_short(wall, timber) }
+
+  // A gap that's too small for them has a flat packer instead.
+  claim are_gaps_packed(wall, result.timbers)
 
   // Nothing sticks out past an end of the wall, where it would be on no strip of marks.
   claim every timber in result.timbers { is_between_ends(wall, timber) }

@@ -82,7 +82,8 @@ test "a thick adjoining wall has a stud in each corner" {
 
 test "each part is cut from the size that was entered for it" {
   sizes = Sizes { depth: 70, stud: 35, plate: 50, grade: "F7" }
-  wall = Wall { ..wall_with([window(80, 900), junction(2000)]), sizes }
+  low = Fixture { ..window(2400, 900, name: "W2"), shape: :window(2100, 2000) }
+  wall = Wall { ..wall_with([window(80, 900), junction(2000), low]), sizes }
   lintels = [Lintel { span: 900, depth: 150, thickness: 63, grade: "LVL", jambs: 1 }]
   timbers = Frame(wall, lintels).timbers
   expect Role.all.all(role => timbers.any(it => it.role == role))
@@ -92,6 +93,7 @@ test "each part is cut from the size that was entered for it" {
       :lintel_packing => "150 × 7 F7"
       :top_plate | :bottom_plate => "70 × 50 F7"
       :packer => "70 × 10 F7"
+      :flat_packer => "70 × 15 F7"
       else => "70 × 35 F7"
     }
   }

@@ -50,6 +50,7 @@ pub spec fn is_nogged(
 
 pub fn noggings(wall: Wall, row: Row, openings: [Opening], junctions: [Fixture]) -> List<Timber> {
   proved require row.length == wall.length
+  claim every timber in result { timber.role is :nogging | :block }
   claim every timber in result {
     has_entered_size(wall, timber) and is_between_ends(wall, timber)
   }
@@ -78,6 +79,7 @@ pub fn noggings(wall: Wall, row: Row, openings: [Opening], junctions: [Fixture])
 
 fn pieces(wall: Wall, openings: [Opening], bay: Bay) -> List<Timber> {
   proved require bay.right <= wall.length
+  claim every timber in result { timber.role is :nogging | :block }
   claim every timber in result {
     has_entered_size(wall, timber) and is_between_ends(wall, timber)
   }

@@ -13,6 +13,7 @@ const shortest_piece = 600
 
 pub fn plates(wall: Wall, row: Row, openings: [Opening]) -> List<Timber> {
   proved require row.length == wall.length and row.is_spaced(wall.sizes.spacing)
+  claim every timber in result { timber.role is :top_plate | :bottom_plate }
   claim every timber in result {
     has_entered_size(wall, timber) and is_between_ends(wall, timber)
   }
@@ -93,6 +94,7 @@ fn lap_at(x: Int, joins_below: [Int]) -> Int {
 fn plate(wall: Wall, role: Role, bottom: Int, joins: [Int]) -> List<Timber> {
   proved require role is :top_plate | :bottom_plate and are_in_reach(wall, joins, wall.length)
   proved require every join in joins { 0 < join < wall.length }
+  claim every timber in result { timber.role == role }
   claim every timber in result {
     has_entered_size(wall, timber) and is_between_ends(wall, timber)
   }

@@ -156,6 +156,7 @@ pub spec fn has_entered_size(wall: Wall, timber: Timber) -> Bool {
     :top_plate | :bottom_plate =>
       thickness == sizes.plate and drawn_length(timber) <= sizes.longest_plate
     :packer => 0 < thickness < sizes.stud
+    :flat_packer => 0 < thickness <= sizes.stud
     else => thickness == sizes.stud
   }
 
@@ -199,6 +200,42 @@ pub spec fn is_packing_of(wall: Wall, timber: Timber, lintel: Timber) -> Bool {
     and lintel.section is some(beam)
     and timber.section is some(section)
     and is_section(section, beam.depth, wall.sizes.depth - beam.thickness, wall.sizes.grade)
+}
+
+// The bottom and the top of the gap between a lintel or a sill trimmer and its plate.
+spec fn gap_to_plate(wall: Wall, beam: Timber) -> (Int, Int) {
+  if beam.role == :lintel {
+    (beam.top, under_top_plates(wall))
+  } else {
+    (wall.sizes.plate, beam.bottom)
+  }
+}
+
+pub spec fn has_small_gap(wall: Wall, beam: Timber) -> Bool {
+  (bottom, top) = gap_to_plate(wall, beam)
+  beam.role is :lintel | :sill and 1 <= top - bottom <= wall.sizes.stud
+}
+
+// A flat packer fills a small gap, for the whole length of the lintel or the sill trimmer.
+pub spec fn is_flat_packer_of(wall: Wall, timber: Timber, beam: Timber) -> Bool {
+  has_small_gap(wall, beam)
+    and timber.role == :flat_packer
+    and (timber.left, timber.right) == (beam.left, beam.right)
+    and (timber.bottom, timber.top) == gap_to_plate(wall, beam)
+}
+
+// Whether every small gap has a flat packer, and there are no others.
+pub spec fn are_gaps_packed(wall: Wall, timbers: [Timber]) -> Bool {
+  (every beam in timbers {
+    if has_small_gap(wall, beam) {
+      any it in timbers { is_flat_packer_of(wall, it, beam) }
+    }
+  })
+    and (every it in timbers {
+      if it.role == :flat_packer {
+        any beam in timbers { is_flat_packer_of(wall, it, beam) }
+      }
+    })
 }
 
 // Whether every stretch of the bay that's taller than the nogging spacing has a timber across it,

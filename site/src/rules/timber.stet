@@ -13,6 +13,7 @@ pub table Role   | label: Str       | is_upright: Bool | letter: Str {
   sill_stud      | "Sill stud"      | true             | "S"
   jack           | "Jack stud"      | true             | "C"
   packer         | "Packer"         | true             | "P"
+  flat_packer    | "Flat packer"    | false            | ""
   nogging        | "Nogging"        | false            | ""
   block          | "Junction block" | false            | ""
 }

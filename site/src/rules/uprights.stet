@@ -1,7 +1,10 @@
 // Turns posts into pieces of timber, cutting each around the opening that it meets.
 import ./openings { Opening }
 import ./posts { Post, Purpose }
-import ./promises { has_entered_size, is_between_ends, is_in_hole, is_timber_or_hole }
+import ./promises {
+  are_gaps_packed, has_entered_size, is_between_ends, is_flat_packer_of, is_in_hole,
+  is_timber_or_hole, is_too_short,
+}
 import ./timber { Role, Section, Timber }
 import ./wall { Wall }
 
@@ -41,10 +44,38 @@ fn sill(wall: Wall, opening: Opening) -> Timber {
   }
 }
 
+// A shorter stud would split when it was nailed.
+fn has_room_for_studs(wall: Wall, bottom: Int, top: Int) -> Bool { top - bottom > wall.sizes.stud }
+
+// Fills the gap between a lintel or a sill trimmer and its plate, if that's too small for studs.
+fn flat_packer(wall: Wall, beam: Timber) -> Timber? {
+  (bottom, top) = if beam.role == :lintel {
+    (beam.top, wall.stud_top())
+  } else {
+    (wall.stud_bottom(), beam.bottom)
+  }
+
+  if top <= bottom or has_room_for_studs(wall, bottom, top) { return none }
+  Timber { ..beam, role: :flat_packer, section: wall_section(wall, top - bottom), bottom, top }
+}
+
+spec fn covers_with_packer(wall: Wall, beam: Timber, x: Int, y: Int) -> Bool {
+  beam.covers(x, y) or (flat_packer(wall, beam) is some(packer) and packer.covers(x, y))
+}
+
 spec fn interrupts(wall: Wall, opening: Opening, x: Int, y: Int) -> Bool {
   is_in_hole(opening, x, y)
-    or lintel(opening).covers(x, y)
-    or (opening.is_window and sill(wall, opening).covers(x, y))
+    or covers_with_packer(wall, lintel(opening), x, y)
+    or (opening.is_window and covers_with_packer(wall, sill(wall, opening), x, y))
+}
+
+spec fn has_with_packer(wall: Wall, timbers: [Timber], beam: Timber) -> Bool {
+  timbers.has(beam) and (if flat_packer(wall, beam) is some(packer) { timbers.has(packer) })
+}
+
+spec fn has_lintel_and_sill(wall: Wall, timbers: [Timber], opening: Opening) -> Bool {
+  has_with_packer(wall, timbers, lintel(opening))
+    and (if opening.is_window { has_with_packer(wall, timbers, sill(wall, opening)) })
 }
 
 spec fn is_whole(wall: Wall, timbers: [Timber], openings: [Opening], post: Post) -> Bool {
@@ -55,10 +86,11 @@ spec fn is_whole(wall: Wall, timbers: [Timber], openings: [Opening], post: Post)
 
 spec fn is_accounted_for(wall: Wall, openings: [Opening], timber: Timber) -> Bool {
   is_between_ends(wall, timber)
+    and not is_too_short(wall, timber)
     and (has_entered_size(wall, timber) or (any opening in openings { timber == lintel(opening) }))
 }
 
-// The lintels and sill trimmers, and every upright between the plates.
+// The lintels and sill trimmers with their flat packers, and every upright between the plates.
 pub fn studwork(wall: Wall, openings: [Opening], posts: [Post]) -> List<Timber> {
   proved require every opening in openings { is_between_ends(wall, lintel(opening)) }
   proved require every post in posts {
@@ -72,13 +104,11 @@ pub fn studwork(wall: Wall, openings: [Opening], posts: [Post]) -> List<Timber> 
   }
 
   claim every timber in result { is_accounted_for(wall, openings, timber) }
+  claim are_gaps_packed(wall, result)
 
   var timbers = lintels_and_sills(wall, openings)
   for at, post in posts {
-    invariant every opening in openings { timbers.has(lintel(opening)) }
-    invariant every opening in openings {
-      if opening.is_window { timbers.has(sill(wall, opening)) }
-    }
+    invariant every opening in openings { has_lintel_and_sill(wall, timbers, opening) }
 
     // The lintels and sills went in first, so they fill what a post's own pieces leave out.
     invariant every done in posts[..at] { is_whole(wall, timbers, openings, done) }
@@ -91,20 +121,32 @@ pub fn studwork(wall: Wall, openings: [Opening], posts: [Post]) -> List<Timber> 
 
 fn lintels_and_sills(wall: Wall, openings: [Opening]) -> List<Timber> {
   proved require every opening in openings { is_between_ends(wall, lintel(opening)) }
-  claim every opening in openings { result.has(lintel(opening)) }
-  claim every opening in openings {
-    if opening.is_window { result.has(sill(wall, opening)) }
-  }
-
+  claim every opening in openings { has_lintel_and_sill(wall, result, opening) }
   claim every timber in result { is_accounted_for(wall, openings, timber) }
+  claim are_gaps_packed(wall, result)
 
-  var timbers = List<Timber>()
-  for opening in openings {
-    timbers.push(lintel(opening))
-    if opening.is_window { timbers.push(sill(wall, opening)) }
+  var beams = List<Timber>()
+  for at, opening in openings {
+    invariant every done in openings[..at] {
+      beams.has(lintel(done)) and (if done.is_window { beams.has(sill(wall, done)) })
+    }
+
+    invariant every beam in beams {
+      beam.role is :lintel | :sill and is_accounted_for(wall, openings, beam)
+    }
+
+    beams.push(lintel(opening))
+    if opening.is_window { beams.push(sill(wall, opening)) }
   }
 
-  timbers
+  packers = beams.filter_map(beam => flat_packer(wall, beam))
+  prove every packer in packers {
+    any beam in beams { is_flat_packer_of(wall, packer, beam) }
+  }
+
+  prove every beam in beams { has_with_packer(wall, beams + packers, beam) }
+
+  beams + packers
 }
 
 fn pieces(wall: Wall, openings: [Opening], post: Post) -> List<Timber> {
@@ -112,6 +154,8 @@ fn pieces(wall: Wall, openings: [Opening], post: Post) -> List<Timber> {
   claim every timber in result {
     has_entered_size(wall, timber) and is_between_ends(wall, timber)
   }
+
+  claim every timber in result { timber.role.is_upright and not is_too_short(wall, timber) }
 
   claim every x in post.left..post.right {
     every y in wall.stud_bottom()..wall.stud_top() {
@@ -129,11 +173,11 @@ fn pieces(wall: Wall, openings: [Opening], post: Post) -> List<Timber> {
   under_sill = opening.sill - wall.sizes.stud
   if post.left < opening.left or post.right > opening.right {
     timbers.push(piece(wall, post, :jamb, bottom, opening.head))
-  } else if opening.is_window and bottom < under_sill {
+  } else if opening.is_window and has_room_for_studs(wall, bottom, under_sill) {
     timbers.push(piece(wall, post, :sill_stud, bottom, under_sill))
   }
 
-  if opening.lintel_top < top {
+  if has_room_for_studs(wall, opening.lintel_top, top) {
     timbers.push(piece(wall, post, :jack, opening.lintel_top, top))
   }
 

@@ -18,6 +18,7 @@ text { fill: var(--ink); text-anchor: middle; dominant-baseline: central; pointe
 }
 .junction_stud, .block { fill: var(--corner); }
 .packer { fill: var(--packer); stroke: var(--packer); }
+.flat_packer { fill: var(--packer); stroke: var(--packer); stroke-width: 1.5; }
 .timber.unsized { fill: var(--flag-wash); stroke: var(--flag); stroke-width: 2; stroke-dasharray: 6 4; }
 .timber.lit { fill: var(--chalk); stroke: var(--chalk); stroke-width: 2; }
 

@@ -54,7 +54,7 @@ pub view Drawing(
     }
     for i, opening in frame.openings key i { <LintelLabel opening={opening} em={@em}/> }
     if shows_numbers {
-      <Numbers timbers={frame.timbers} lines={lines} em={@em}/>
+      <Numbers wall={wall} timbers={frame.timbers} lines={lines} em={@em}/>
     }
     <Dimensions wall={wall} openings={frame.openings} em={@em}/>
   </g>
@@ -117,11 +117,11 @@ view LintelLabel(opening: Opening, em: Int) {
 }
 
 // Tags each timber with its line in the cutting list.
-view Numbers(timbers: [Timber], lines: [Line], em: Int) {
+view Numbers(wall: Wall, timbers: [Timber], lines: [Line], em: Int) {
   for i, timber in timbers key i {
     index = lines.find_where(line => line.cut == cut_of(timber)) else continue
     (x, y) = tag_place(timber)
-    tag_y = tag_aside(timber, em) else y
+    tag_y = tag_aside(wall, timber, em) else y
     <g class="tag" font-size={em * 3 / 4}>
       if tag_y != y { <line x1={x} x2={x} y1={-y} y2={-tag_y}/> }
       <circle cx={x} cy={-tag_y} r={em * 3 / 5}/>
@@ -130,9 +130,15 @@ view Numbers(timbers: [Timber], lines: [Line], em: Int) {
   }
 }
 
-// The height of a tag that would hide a lintel's size, and so stands aside on a line to its timber.
-fn tag_aside(timber: Timber, em: Int) -> Int? {
-  if timber.role == :lintel_packing { timber.bottom - em } else { none }
+// The height of a tag that stands aside, on a line to its timber. On the timber itself, it could
+// hide a lintel's size or a plate's tag.
+fn tag_aside(wall: Wall, timber: Timber, em: Int) -> Int? {
+  match timber.role {
+    :lintel_packing => timber.bottom - em
+    :flat_packer if timber.top == wall.stud_top() => wall.height + em * 5 / 4
+    :flat_packer => timber.top + wall.sizes.stud + em
+    else => none
+  }
 }
 
 // Tags go at different places along their timbers, so that those on neighbours don't collide.
@@ -142,6 +148,7 @@ fn tag_place(timber: Timber) -> (Int, Int) {
   match timber.role {
     :lintel | :sill => (timber.left + width / 10, y)
     :lintel_packing => (timber.left + width * 3 / 4, timber.bottom + height / 8)
+    :flat_packer => (timber.left + width / 4, y)
     :top_plate => (timber.left + width * (6 + timber.bottom / height % 2) / 14, y)
     :jack => (x, timber.bottom + height * (1 + timber.left / width % 2) / 3)
     _ if timber.role.is_upright => (x, timber.bottom + height * (14 + timber.left / width % 3) / 19)
