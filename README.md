@@ -6,14 +6,6 @@ It does no engineering, and checks nothing against AS 1684. The sizes that it st
 
 It's written in Stet, whose pages are experimental. It has been tried only in Chromium.
 
-## Questions for the owner
-
-- **Should a fixture that fits be framed when it clashes only with one that doesn't?** For now both are left out and flagged.
-- **Should a window be allowed above a door or another window?** For now the two clash.
-- **Should a very small piece be avoided, or flagged?** An upright packer can be 1 thick.
-- **Should each face have its own sheet layout?** For now a wall has one, so a lining that starts again at an adjoining wall may have joins that aren't backed.
-- **Should a file that lacks a size be refused?** Only one that was edited by hand can. For now it gets the page's made-up size, even if the job says that its sizes are confirmed.
-
 ## Using it
 
     stet run --watch    # serves it at http://127.0.0.1:8080, with Node 22.15 or later
@@ -25,6 +17,8 @@ It's written in Stet, whose pages are experimental. It has been tried only in Ch
 4. Settle any red warning, and press **Print site sheets**.
 
 Your browser keeps one job, and edits can be undone until the page is closed. **Job** saves it to a file, or opens another, and asks before it replaces your work.
+
+If a hand-edited file lacks one of a wall's timber sizes, spacings or sheet sizes, it gets the page's starting size, even if the job says that its sizes are confirmed. There's no starting size for a wall's length or height, a fixture or a lintel row, so a file that lacks one of those is refused.
 
 ## The rules that it keeps
 
@@ -69,9 +63,9 @@ The brief leaves these open, so check them against your engineer's details.
 - An opening is measured by its hole in the frame, and heights are from the underside of the bottom plate. A row's span is compared with the hole's width.
 - A lintel sits at the head, on as many jamb studs as its row says, with a king stud at each end. One that's thinner than the wall is set flush with one face, and its lintel packing with the other, whether or not a join crosses it. The packing is drawn as a dashed outline inside the lintel, counts in the metres of its size, and has no plate mark. The whole job has one lintel table.
 - An opening has room if its jambs and kings are inside the wall, its lintel is under the top plates, and a window's sill trimmer is above the bottom plate. A lintel with no size needs 20 mm, and gets the most jambs of any row. Two openings need room for one king between their jambs, and an adjoining wall can't end in a hole.
-- A wall is framed as if what has no room weren't there. Two fixtures that clash are both left out, even if one of them has no room for another reason.
-- Sheets have one layout for each wall, running both ways from "Sheets start at". If the cladding and the lining break at different places, only the layout that you enter is backed. Horizontal sheet joins aren't backed.
-- Jambs are placed first, then kings, then the studs beside adjoining walls, and then those behind sheet joins. Each uses timber that's already there if it can, and otherwise stands hard against it. A sliver that has to be solid gets a ripped packer. What's left is divided into equal bays, so 450 spacing behind 1200 sheets comes out at 400.
+- A wall is framed as if what has no room weren't there. Two fixtures that clash are both left out and flagged, even if one of them has no room for another reason. A window above a door or another window is a clash.
+- A wall has one sheet layout, running both ways from "Sheets start at". If the cladding and the lining break at different places, or a lining starts again at an adjoining wall, only the layout that you enter is backed. Horizontal sheet joins aren't backed.
+- Jambs are placed first, then kings, then the studs beside adjoining walls, and then those behind sheet joins. Each uses timber that's already there if it can, and otherwise stands hard against it. A sliver that has to be solid gets an upright packer, which may be ripped as thin as 1. What's left is divided into equal bays, so 450 spacing behind 1200 sheets comes out at 400.
 - A flat packer is the wall's timber depth × its gap, in the wall's grade. It has no plate mark, and stays out of the metres even when it's as thick as a stud.
 - Noggings divide the studs' height evenly, and are staggered above and below each level. A gap of under 30 mm gets none. One that would run into an opening's frame is left out, or goes on the other side of its level if the spacing needs it. Behind an adjoining wall, blocks at most 900 apart take their place.
 - The bottom plate runs through doorways, to be cut out later. Long plates are joined on the middle of a line of studs. Where they can be, joins are kept clear of openings, and two top plates are lapped by 1200. Plates aren't lapped at corners.

@@ -1,5 +1,5 @@
 import json
-import test_tabs { BrowserTab, css, open_blank_tab, open_tab }
+import test_tabs { BrowserTab, css, open_blank_tab, open_tab, role }
 import ./rules/job { Job, example_job }
 import ./steps { chain, enter }
 
@@ -35,6 +35,16 @@ test "a file that isn't a job changes nothing" {
   no_spacing = json.encode(example_job()).replace(`"spacing":450`, `"spacing":0`)
   open(tab, each("hello", `{"name":"Empty","walls":[],"lintels":[]}`, no_spacing[..]).bytes)
   expect tab.has_text(css(".toast"), "nothing was changed") and tab.is_disabled("Undo")
+}
+
+test "a file that lacks a size gets the starting one, or is refused if there's none" {
+  tab = open_tab("/")
+  saved = json.encode(Job { ..example_job(), name: "Edited" })
+  open(tab, saved.replace(`"length":3000,`, "").bytes)
+  expect tab.has_text(css(".toast"), "nothing was changed") and tab.is_disabled("Undo")
+  open(tab, saved.replace(`"spacing":450,`, "").bytes)
+  tab.click(role(:tab, "Bathroom"))
+  expect tab.value("Job name") == "Edited" and tab.value("Stud spacing") == "600"
 }
 
 test "a saved job that can't be read is reported" {

@@ -33,6 +33,7 @@ test "a thin lintel is packed for its whole length and depth, even if no join cr
 
 test "a sliver between a jamb and the end stud is packed" {
   expect boxes(wall_with([door(110, 900)]), :packer) == [(45, 65, 45, 2610)]
+  expect boxes(wall_with([door(91, 900)]), :packer) == [(45, 46, 45, 2610)]
 }
 
 test "a wall is framed as if what doesn't fit weren't there" {

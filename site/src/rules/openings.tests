@@ -25,6 +25,17 @@ test "two openings may share a king stud, but come no closer" {
   expect misfits([window(500, 900), door(1534, 900)]) == [:clash("D1"), :clash("W1")]
 }
 
+test "a window above a door or another window is a clash" {
+  high = Fixture { ..window(500, 900, name: "W2"), shape: :window(2500, 200) }
+  expect misfits([door(500, 900), high]) == [:clash("W2"), :clash("D1")]
+  expect misfits([window(500, 900), high]) == [:clash("W2"), :clash("W1")]
+}
+
+test "a door is left out for a clash with a window that has no room anyway" {
+  too_high = Fixture { ..window(500, 900), shape: :window(2600, 200) }
+  expect misfits([door(500, 900), too_high]) == [:clash("W1"), :too_high]
+}
+
 test "a wall may end beside a hole, but not in it" {
   expect misfits([door(500, 900), junction(1400), junction(410)]) == [none, none, none]
   expect misfits([door(500, 900), junction(1399)]) == [:clash("A1"), :clash("D1")]
