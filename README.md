@@ -70,6 +70,17 @@ The brief leaves these open, so check them against your engineer's details.
 - Noggings divide the studs' height evenly, and are staggered above and below each level. A gap of under 30 mm gets none. One that would run into an opening's frame is left out, or goes on the other side of its level if the spacing needs it. Behind an adjoining wall, blocks at most 900 apart take their place.
 - The bottom plate runs through doorways, to be cut out later. Long plates are joined on the middle of a line of studs. Where they can be, joins are kept clear of openings, and two top plates are lapped by 1200. Plates aren't lapped at corners.
 
+## How it orders timber
+
+- The order covers the ticked walls. Every wall starts ticked, even a copy of one that isn't.
+- A job has 1 to 20 stock lengths, each 600 to 20000, and a repeat counts once. They start as 2400, 2700, 3000, 3600, 4200, 4800, 5400 and 6000. A size can have its own instead, and keeps them until they're cleared, even while no wall uses it. The saw cut is 0 to 10, and starts at 3. All of these are saved with the job and can be undone, and an older job gets the starting values.
+- Each piece is cut from its own size, and walls share sticks. But a packer, flat packer or lintel packing that's thinner than its wall's studs is ripped from timber as thick as those studs, in its own depth and grade. It takes its full length from the stick, and is marked, as in "rip to 25".
+- A stick holds pieces if their lengths, with a saw cut between each two, come to no more than its length. Its offcut is what's left after one more saw cut, or 0.
+- Each size's pieces are taken longest first, with ties in wall order and then item order. Each goes in the first stick that has room, or else starts one of the longest stock length. Then each stick becomes the shortest stock length that holds its pieces. That's the plan that a builder gets by hand, and isn't always the least timber.
+- A lintel with no size, or a piece that's longer than every stock length for it, is never guessed, split or shortened. It's shown in red under **Not in this order**.
+- Sizes are listed by their longest piece, and each one's metres are rounded up to a tenth. In the saw plan, sticks of the same walls' same items share a row.
+- With "Every wall" on, the site sheets end with the order, on its own sheet, and then the saw plan. The ticks choose the walls of those two alone.
+
 ## The code
 
 - `site/src/rules/` has the framing and its claims, with no vars or views. Begin at `frame.stet`. Its claims are written in the terms of `promises.stet`, which repeats some of the code's sums on purpose, so don't merge the two.
