@@ -1,8 +1,9 @@
-// A set of walls with the lintel table that they share. This is what's saved.
+// A set of walls with the lintel table and the stock that they share. This is what's saved.
 import json { Json }
 import ./cutting { Cut, Line, cutting_list }
 import ./frame { Frame }
 import ./lintels { Lintel }
+import ./stock { Stock }
 import ./timber { Timber }
 import ./wall { Fixture, Sizes, Wall }
 
@@ -12,6 +13,7 @@ pub data Job {
   lintels: List<Lintel>,
   // The page starts with made-up sizes, and says so until the builder has vouched for them.
   are_sizes_confirmed: Bool = false,
+  stock: Stock = Stock {},
 } where walls.size > 0
 
 pub Job is Json

@@ -1,4 +1,5 @@
 // One piece of a frame. The drawing and the cutting list are both made from a list of these.
+import json { Json }
 
 pub table Role   | label: Str       | is_upright: Bool | letter: Str {
   bottom_plate   | "Bottom plate"   | false            | ""
@@ -19,6 +20,7 @@ pub table Role   | label: Str       | is_upright: Bool | letter: Str {
 }
 
 pub data Section { depth: Int, thickness: Int, grade: Text }
+pub Section is Json
 
 pub fn Section.text(self) -> Text { "{@depth} × {@thickness} {@grade}".trim() }
 

@@ -40,6 +40,8 @@ pub data Wall {
   sheet_width: SheetWidth = 1200,
   sheet_start: Position = 0,
   fixtures: List<Fixture> = [],
+  // Whether the timber order covers it.
+  is_ticked: Bool = true,
 }
 
 pub Wall is Json
