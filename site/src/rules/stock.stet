@@ -23,3 +23,7 @@ pub fn Stock.lengths_for(self, size: Section) -> StockLengths {
 
   @own_lengths.get(size) else @lengths
 }
+
+pub fn Stock.longest(self, size: Section) -> StockLength {
+  @lengths_for(size).max() else panic("there's always a length")
+}
