@@ -44,6 +44,7 @@ pub fn copy_wall() { append_wall(state.shown_wall) }
 
 fn append_wall(take added: Wall) {
   added.name = unused_name("Wall ", state.current_job.walls.map(it => copy it.name))
+  added.is_ticked = true
   state.change_job(it => it.walls.push(added))
   state.choose_wall(state.current_job.walls.size - 1)
 }

@@ -105,11 +105,12 @@ fn snapshot() -> Snapshot {
 }
 
 // Undo and Redo go to the wall that they change, so that the builder sees what they did. That may
-// not be the one that was open when the snapshot was taken.
+// not be the one that was open when the snapshot was taken. A tick shows whichever wall is open.
 fn restore(earlier: Snapshot) {
   var changed = List<Int>()
   for index, wall in earlier.job.walls {
-    if @current_job.walls.get(index) != wall { changed.push(index) }
+    now = @current_job.walls.get(index).map(it => Wall { ..it, is_ticked: wall.is_ticked })
+    if now != wall { changed.push(index) }
   }
 
   shown = if changed is [only] { only } else { earlier.wall_index }

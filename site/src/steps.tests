@@ -14,3 +14,12 @@ pub fn rows(tab: BrowserTab, selector: Str = ".lists") -> List<Text> {
   cells = tab.texts(css("{selector} .cutting tbody tr > *"))
   List.filled_by(cells.size / 5, row => cells[5 * row..5 * row + 5].join("|"))
 }
+
+// Each row of the timber order that `selector` finds, as its size, its sticks and its metres.
+pub fn to_buy(tab: BrowserTab, selector: Str = ".lists") -> List<Text> {
+  tab.texts(css("{selector} .order tbody tr > *")).chunks(3).map(cells => cells.join("|"))
+}
+
+pub fn left_out(tab: BrowserTab, selector: Str = ".lists") -> List<Text> {
+  tab.texts(css("{selector} .left-out.flagged li"))
+}

@@ -33,6 +33,15 @@ pub view Warnings(wall: Wall, lintels: [Lintel]) {
   </div>
 }
 
+// The warnings of several walls, each with its wall's name.
+pub view NamedWarnings(walls: [Wall], lintels: [Lintel]) {
+  for i, wall in walls key i {
+    for j, warning in warnings(wall, lintels) key j {
+      <p class="alert danger">"{wall.name}: {warning.text()}"</p>
+    }
+  }
+}
+
 // These aren't warnings, since the wall can be built as it is.
 pub view Packings(frame: Frame) {
   if not frame.packings.is_empty() {

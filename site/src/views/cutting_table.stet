@@ -17,7 +17,7 @@ fn item_for(index: Int, line: Line) -> Item {
 }
 
 // Rounds up, since this is a length to buy.
-fn metres(millimetres: Int) -> Text {
+pub fn metres(millimetres: Int) -> Text {
   tenths = millimetres.ceil_div(100)
   "{tenths / 10}.{tenths % 10} m"
 }

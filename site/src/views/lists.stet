@@ -3,6 +3,7 @@ import widgets/tabs
 import ../state
 import ./cutting_table { CuttingTable }
 import ./lintel_table { LintelTable }
+import ./order_tab { OrderTab }
 import ./strips { Strips }
 import ./whole_job { WholeJob }
 import ./workbench
@@ -12,6 +13,7 @@ table Listing | label: Str {
   marks       | "Plate marks"
   lintels     | "Lintel table"
   whole_job   | "All walls"
+  order | "Timber order"
 }
 
 var shown = Listing.cutting
@@ -42,6 +44,7 @@ pub view Lists() {
         :marks => <Strips wall={state.shown_wall} frame={state.shown_frame}/>
         :lintels => <LintelTable/>
         :whole_job => <WholeJob job={state.current_job}/>
+        :order => <OrderTab/>
       }
     </tabs.Panel>
   </section>
