@@ -1,7 +1,7 @@
 import json
 import test_tabs { BrowserTab, css, open_blank_tab, open_tab, role }
 import ./rules/job { Job, example_job }
-import ./steps { chain, enter }
+import ./steps { chain, enter, example_order, to_buy }
 
 with test_tabs
 
@@ -103,4 +103,61 @@ test "each edit is saved where a crash can't take it back" {
   tab = open_tab("/")
   enter(tab, "Job name", "Shed")
   expect tab.stored(:unsent, "job") == json.encode(Job { ..example_job(), name: "Shed" })
+}
+
+// The example, as the page saved it before it had a timber order.
+const older_job = `{"name":"Older","walls":[{"name":"North","length":6000,"height":2700,"sizes":{"depth":90,"stud":45,"plate":45,"grade":"MGP10","spacing":600,"nogging_spacing":1350,"has_double_top_plate":true,"longest_plate":6000},"sheet_width":1200,"sheet_start":0,"fixtures":[{"name":"A1","left":0,"width":90,"shape":"junction"},{"name":"W1","left":780,"width":1510,"shape":{"window":[2100,1200]}},{"name":"A2","left":3200,"width":70,"shape":"junction"},{"name":"D1","left":3840,"width":890,"shape":{"door":2100}}]},{"name":"Bathroom","length":3000,"height":2700,"sizes":{"depth":70,"stud":35,"plate":35,"grade":"MGP10","spacing":450,"nogging_spacing":1350,"has_double_top_plate":false,"longest_plate":6000},"sheet_width":1200,"sheet_start":0,"fixtures":[{"name":"D1","left":1560,"width":790,"shape":{"door":2100}}]}],"lintels":[{"span":900,"depth":90,"thickness":45,"grade":"MGP10","jambs":1},{"span":1500,"depth":140,"thickness":45,"grade":"MGP10","jambs":1},{"span":1800,"depth":190,"thickness":45,"grade":"MGP10","jambs":2},{"span":2100,"depth":240,"thickness":45,"grade":"LVL","jambs":2}],"are_sizes_confirmed":false}`
+
+test "a job from before the timber order opens with the starting values" {
+  tab = open_tab("/")
+  if each(true, false) {
+    open(tab, older_job.bytes)
+  } else {
+    tab.store(:unsent, "job", older_job)
+    tab.reload()
+  }
+
+  tab.click("Timber order")
+  expect tab.value("Job name") == "Older" and to_buy(tab) == example_order
+  expect tab.value("Stock lengths") == "2400, 2700, 3000, 3600, 4200, 4800, 5400, 6000"
+  expect tab.value("Saw cut") == "3"
+}
+
+test "what's entered for the order outlasts a reload, and goes into a file" {
+  tab = open_tab("/")
+  tab.click("Timber order")
+  enter(tab, "Stock lengths for 190 × 45 MGP10", "1800")
+  enter(tab, "Stock lengths", "3000, 6000")
+  tab.click(role(:checkbox, "North"))
+  enter(tab, "Saw cut", "0")
+  if each(true, false) {
+    tab.reload()
+  } else {
+    pick(tab, "Save to a file")
+    pick(tab, "Start a new job")
+    tab.click("Replace it")
+    expect tab.value("Saw cut") == "3"
+    open(tab, tab.downloads()[0].body)
+  }
+
+  tab.click("Timber order")
+  expect not tab.is_checked(role(:checkbox, "North"))
+    and tab.is_checked(role(:checkbox, "Bathroom"))
+  expect tab.value("Saw cut") == "0" and tab.value("Stock lengths") == "3000, 6000"
+  expect tab.value("Stock lengths for 190 × 45 MGP10") == "1800"
+}
+
+test "a file with a bad stock length or saw cut is refused" {
+  more = List.filled_by(13, index => "{700 + index}").join(",")
+  (good, bad) = each(
+    ("[2400,", "[599,"),
+    ("[2400,", "[20001,"),
+    ("[2400,", "[{more},2400,"[..]),
+    ("[2400,2700,3000,3600,4200,4800,5400,6000]", "[]"),
+    (`"saw_cut":3`, `"saw_cut":11`),
+  )
+
+  tab = open_tab("/")
+  open(tab, json.encode(example_job()).replace(good, bad).bytes)
+  expect tab.has_text(css(".toast"), "nothing was changed") and tab.is_disabled("Undo")
 }

@@ -1,15 +1,8 @@
 // The Timber order tab. The numbered cases are the owner's.
 import test_tabs { BrowserTab, css, open_tab, role }
-import ./steps { enter, left_out, to_buy }
+import ./steps { enter, example_order, left_out, to_buy }
 
 with test_tabs
-
-const example_order: List<Text> = [
-  "90 × 45 MGP10|12 of 6000 1 of 2400|74.4 m",
-  "70 × 35 MGP10|5 of 6000 1 of 4800|34.8 m",
-  "190 × 45 MGP10|1 of 3600|3.6 m",
-  "90 × 35 MGP10|1 of 2400|2.4 m",
-]
 
 fn open_order() -> BrowserTab {
   tab = open_tab("/")
@@ -66,4 +59,115 @@ test "a lintel with no size and its warning show only while their wall is ticked
   expect tab.has_text(css(".timber-order .alert"), "North: W1 is 2200 wide")
   tick(tab, "North")
   expect left_out(tab) == [] and tab.count(css(".timber-order .alert")) == 0
+}
+
+const lintels = "Stock lengths for 190 × 45 MGP10"
+
+test "case 3: plates that are longer than the stock are left out until they're shortened" {
+  tab = open_order()
+  enter(tab, "Stock lengths", "5400, 2400 5400")
+  expect tab.value("Stock lengths") == "2400, 5400"
+  why = `The longest stock length of 90 × 45 MGP10 is 5400. Lower this wall's "Longest plate", or add a longer stock length.`
+  expect left_out(tab) == [
+    "North item 1 (Bottom plate), 1 at 6000. {why}",
+    "North item 2 (Top plate), 2 at 6000. {why}",
+  ]
+  expect to_buy(tab)[0] == "90 × 45 MGP10|11 of 5400|59.4 m"
+  enter(tab, "Longest plate", "5400")
+  expect left_out(tab) == [] and covers(tab).ends_with("74 pieces on 23 sticks.")
+  expect to_buy(tab) == [
+    "90 × 45 MGP10|14 of 5400|75.6 m",
+    "70 × 35 MGP10|7 of 5400|37.8 m",
+    "190 × 45 MGP10|1 of 5400|5.4 m",
+    "90 × 35 MGP10|1 of 2400|2.4 m",
+  ]
+}
+
+test "case 4: a size's own length changes that size alone, until it's cleared" {
+  tab = open_order()
+  for (length, bought) in [
+    ("3383", "1 of 3383|3.4 m"), ("3382", "2 of 3382|6.8 m"), ("1690", "2 of 1690|3.4 m"),
+  ] {
+    enter(tab, lintels, length)
+    expect to_buy(tab) == example_order[..2] + ["190 × 45 MGP10|{bought}"] + example_order[3..]
+    expect left_out(tab) == []
+  }
+
+  enter(tab, lintels, "1689")
+  expect to_buy(tab) == example_order[..2] + example_order[3..]
+  why = "The longest stock length of 190 × 45 MGP10 is 1689."
+  expect left_out(tab) == [
+    "North item 7 (Lintel), 1 at 1690. {why}",
+    "North item 9 (Lintel packing), 1 at 1690. {why}",
+  ]
+  if each(true, false) {
+    enter(tab, lintels, "")
+  } else {
+    tab.click("Clear the lengths for 190 × 45 MGP10")
+  }
+
+  expect to_buy(tab) == example_order and tab.value(lintels) == ""
+}
+
+test "case 5: a size keeps its own lengths while no wall uses it" {
+  tab = open_order()
+  enter(tab, lintels, "1800")
+  tab.click("Select W1")
+  enter(tab, "Opening width", "2200")
+  expect left_out(tab) == ["North item 7 (Lintel), 1 at 2380. It has no size."]
+  expect tab.has_text(css(".timber-order .alert"), "North: W1 is 2200 wide")
+  expect to_buy(tab)
+    == ["90 × 45 MGP10|11 of 6000 1 of 5400|71.4 m", example_order[1], example_order[3]]
+  expect tab.value(lintels) == "1800" and tab.is_visible("(not needed now)")
+  enter(tab, "Opening width", "1510")
+  expect to_buy(tab)[2] == "190 × 45 MGP10|2 of 1800|3.6 m"
+}
+
+fn lengths_from_600(count: Int) -> Text {
+  List.filled_by(count, index => "{600 + 300 * index}").join(", ")
+}
+
+test "case 7: a bad entry is refused whole, with its reason" {
+  tab = open_order()
+  for (field, text, reason) in [
+    ("Stock lengths", "2400, 599", "Enter 600 to 20000 mm."),
+    ("Stock lengths", "20001", "Enter 600 to 20000 mm."),
+    ("Stock lengths", "4,800", "Enter 600 to 20000 mm."),
+    ("Stock lengths", "2400, 5.4", "Enter whole numbers, as in 2400, 3600."),
+    ("Stock lengths", lengths_from_600(21)[..], "Enter up to 20 lengths."),
+    ("Stock lengths", " , ", "Enter at least one length."),
+    (lintels, "599", "Enter 600 to 20000 mm."),
+    (lintels, lengths_from_600(21)[..], "Enter up to 20 lengths."),
+    ("Saw cut", "11", "Enter 0 to 10 mm."),
+    ("Saw cut", "-1", "Enter 0 to 10 mm."),
+  ] {
+    before = tab.value(field)
+    enter(tab, field, text)
+    expect tab.value(field) == before
+    tab.focus("Wall name")
+    expect tab.is_visible("{field} wasn't changed. {reason}")
+    expect to_buy(tab) == example_order and tab.is_disabled("Undo")
+    tab.click("Dismiss")
+  }
+
+  enter(tab, "Stock lengths", "{lengths_from_600(20)}, 600")
+  expect tab.value("Stock lengths") == lengths_from_600(20)
+}
+
+test "each entry is one step to undo, whether it ends with Enter or by leaving its field" {
+  tab = open_order()
+  presses_enter = each(true, false)
+  for (field, text) in [("Stock lengths", "6000 3000"), (lintels, "1800"), ("Saw cut", "10")] {
+    before = tab.value(field)
+    tab.type(field, text)
+    if presses_enter { tab.press("enter") }
+    tab.focus("Wall name")
+    changed = to_buy(tab)
+    expect changed != example_order
+    tab.click("Undo")
+    expect to_buy(tab) == example_order and tab.value(field) == before and tab.is_disabled("Undo")
+    tab.click("Redo")
+    expect to_buy(tab) == changed
+    tab.click("Undo")
+  }
 }

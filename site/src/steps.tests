@@ -23,3 +23,10 @@ pub fn to_buy(tab: BrowserTab, selector: Str = ".lists") -> List<Text> {
 pub fn left_out(tab: BrowserTab, selector: Str = ".lists") -> List<Text> {
   tab.texts(css("{selector} .left-out.flagged li"))
 }
+
+pub const example_order: List<Text> = [
+  "90 × 45 MGP10|12 of 6000 1 of 2400|74.4 m",
+  "70 × 35 MGP10|5 of 6000 1 of 4800|34.8 m",
+  "190 × 45 MGP10|1 of 3600|3.6 m",
+  "90 × 35 MGP10|1 of 2400|2.4 m",
+]

@@ -13,7 +13,7 @@ table Listing | label: Str {
   marks       | "Plate marks"
   lintels     | "Lintel table"
   whole_job   | "All walls"
-  order | "Timber order"
+  order       | "Timber order"
 }
 
 var shown = Listing.cutting

@@ -18,7 +18,7 @@ pub view NumberField<T: Json + Copy + Owned>(label: Str, amount: T, on.enter: T)
   />
 }
 
-fn refuse(label: Str, advice: Str) {
+pub fn refuse(label: Str, advice: Str) {
   toasts.show("{label} wasn't changed. {advice}", kind: :warning)
 }
 

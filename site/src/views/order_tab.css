@@ -8,3 +8,12 @@
   border-radius: 10px;
 }
 fieldset { min-width: 0; margin: 0; padding: 0; border: 0; overflow-wrap: anywhere; }
+.row { --gap: 0.25rem 1.25rem; }
+
+.stock { display: grid; grid-template-columns: minmax(0, 1fr) 7rem; gap: 0.75rem; align-items: start; }
+.own-lengths { display: grid; grid-template-columns: 9rem minmax(0, 1fr) auto; gap: 0.5rem; align-items: center; margin-top: 0.3rem; }
+
+@media (width < 40rem) {
+  .stock { grid-template-columns: minmax(0, 1fr); }
+  .own-lengths { grid-template-columns: 7.5rem minmax(0, 1fr) auto; gap: 0.25rem; }
+}
