@@ -1,6 +1,6 @@
 // The Timber order tab. The numbered cases are the owner's.
 import test_tabs { BrowserTab, css, open_tab, role }
-import ./steps { enter, example_order, left_out, to_buy }
+import ./steps { enter, example_order, left_out, rows, saw_plan, to_buy }
 
 with test_tabs
 
@@ -18,6 +18,17 @@ test "case 1: the example's order" {
   tab = open_order()
   expect covers(tab) == "This order covers North, Bathroom: 71 pieces on 21 sticks."
   expect to_buy(tab) == example_order and left_out(tab) == []
+  plan = saw_plan(tab)
+  expect plan[..3] == [
+    "90 × 45 MGP10|1 of 6000, offcut 0|North 1 6000",
+    "90 × 45 MGP10|2 of 6000, offcut 0|North 2 6000",
+    "90 × 45 MGP10|1 of 6000, offcut 1|North 3 2565, North 3 2565, Bathroom 6 860",
+  ]
+  expect plan.has("90 × 45 MGP10|1 of 2400, offcut 785|{List.filled(5, "North 14 320").join(", ")}")
+  expect plan[plan.size - 2..] == [
+    "190 × 45 MGP10|1 of 3600, offcut 214|North 7 1690, North 9 1690",
+    "90 × 35 MGP10|1 of 2400, offcut 1537|Bathroom 7 860 rip to 25",
+  ]
 }
 
 test "case 2: the order covers just the ticked walls" {
@@ -25,11 +36,16 @@ test "case 2: the order covers just the ticked walls" {
   tick(tab, "North")
   expect covers(tab) == "This order covers Bathroom: 23 pieces on 8 sticks."
   expect to_buy(tab) == [example_order[1], "90 × 45 MGP10|1 of 2400|2.4 m", example_order[3]]
+  expect saw_plan(tab)[0]
+    == "70 × 35 MGP10|1 of 6000, offcut 1|Bathroom 1 3000, Bathroom 3 2630, Bathroom 9 360"
+  enter(tab, "Saw cut", "0")
+  expect saw_plan(tab)[0] == "70 × 35 MGP10|1 of 6000, offcut 0|Bathroom 1 3000, Bathroom 2 3000"
   tab.click("All walls")
   expect tab.texts(css(".whole-job > .muted"))[0].starts_with("71 pieces for 2 walls.")
   tab.click("Timber order")
   tick(tab, "Bathroom")
   expect covers(tab) == "No wall is ticked, so there's nothing to buy." and to_buy(tab) == []
+  expect saw_plan(tab) == []
 }
 
 test "a new wall and a copy start ticked, and a tick stays with its wall" {
@@ -85,12 +101,16 @@ test "case 3: plates that are longer than the stock are left out until they're s
 
 test "case 4: a size's own length changes that size alone, until it's cleared" {
   tab = open_order()
-  for (length, bought) in [
-    ("3383", "1 of 3383|3.4 m"), ("3382", "2 of 3382|6.8 m"), ("1690", "2 of 1690|3.4 m"),
+  for (length, bought, sticks) in [
+    ("3383", "1 of 3383|3.4 m", "1 of 3383, offcut 0"),
+    ("3382", "2 of 3382|6.8 m", "1 of 3382, offcut 1689; 1 of 3382, offcut 1689"),
+    ("1690", "2 of 1690|3.4 m", "1 of 1690, offcut 0; 1 of 1690, offcut 0"),
   ] {
     enter(tab, lintels, length)
     expect to_buy(tab) == example_order[..2] + ["190 × 45 MGP10|{bought}"] + example_order[3..]
     expect left_out(tab) == []
+    plan = saw_plan(tab).filter(row => row.starts_with("190 × 45"))
+    expect plan.map(row => Text(row.split('|').list()[1])).join("; ") == sticks
   }
 
   enter(tab, lintels, "1689")
@@ -121,6 +141,58 @@ test "case 5: a size keeps its own lengths while no wall uses it" {
   expect tab.value(lintels) == "1800" and tab.is_visible("(not needed now)")
   enter(tab, "Opening width", "1510")
   expect to_buy(tab)[2] == "190 × 45 MGP10|2 of 1800|3.6 m"
+}
+
+test "case 6: a flat packer is ripped from a stud, unless it's as thick as one" {
+  tab = open_order()
+  tab.click("Add wall")
+  tab.click("Add window")
+  for (field, text) in [
+    ("Frame height", "2440"), ("Opening width", "2100"), ("From left end", "750"),
+    ("Head height", "2100"), ("Opening height", "1200"),
+  ] {
+    enter(tab, field, text)
+  }
+
+  tick(tab, "North")
+  tick(tab, "Bathroom")
+  expect covers(tab) == "This order covers Wall 1: 24 pieces on 10 sticks."
+  expect to_buy(tab) == [
+    "90 × 45 MGP10|5 of 6000 1 of 5400 1 of 4200 1 of 2400|42.0 m",
+    "240 × 45 LVL|1 of 2400|2.4 m",
+    "240 × 45 MGP10|1 of 2400|2.4 m",
+  ]
+
+  // The first four sticks take three rows.
+  expect tab.texts(css(".stick > p > b"))[..3] == ["1 of 6000", "2 of 6000", "1 of 6000"]
+  expect saw_plan(tab)[3]
+    == "90 × 45 MGP10|1 of 6000, offcut 66|Wall 1 4 2305, Wall 1 10 2280 rip to 10, Wall 1 9 810, Wall 1 12 262, Wall 1 12 262"
+  enter(tab, "Frame height", "2475")
+  expect saw_plan(tab).any(row => row.contains("Wall 1 10 2280"))
+  expect not saw_plan(tab).any(row => row.contains("rip"))
+  tab.click("Cutting list")
+  expect rows(tab)[11].starts_with("12|Nogging|90 × 45 MGP10|262|")
+}
+
+test "on a phone, every bar is to one scale, and even a 45 block can be read" {
+  tab = open_order()
+  tab.resize(390, 800)
+  scale = tab.bounding_boxes(css(".bar"))[0].width / 6000.0
+  for (shapes, figures) in [(".bar", ".stick > p > b"), (".bar > div", ".stick li > b")] {
+    lengths = tab.texts(css(figures)).map(it => it.words().list().last()?.to_float())
+    boxes = tab.bounding_boxes(css(shapes))
+    expect boxes.size == lengths.size
+    for i, box in boxes {
+      expect (box.width - (lengths[i] else panic("it ends with a length")) * scale).abs() < 0.1
+    }
+  }
+
+  expect tab.texts(css(".stick li")).count(it => it == "North 22 45") == 2
+  labels = tab.bounding_boxes(css(".stick li"))
+  for i, label in labels {
+    expect label.x >= 0.0 and label.x + label.width <= 390.0 and label.height >= 18.0
+    expect not labels[..i].any(other => other.overlaps(label))
+  }
 }
 
 fn lengths_from_600(count: Int) -> Text {

@@ -30,3 +30,17 @@ pub const example_order: List<Text> = [
   "190 × 45 MGP10|1 of 3600|3.6 m",
   "90 × 35 MGP10|1 of 2400|2.4 m",
 ]
+
+// Each row of the saw plan that `selector` finds, as its size, its count and offcut, and its pieces.
+pub fn saw_plan(tab: BrowserTab, selector: Str = ".lists") -> List<Text> {
+  var found = List<Text>()
+  for at, size in tab.texts(css("{selector} .saw-plan h4")) {
+    section = "{selector} .saw-plan section:nth-of-type({at + 1})"
+    for row, heading in tab.texts(css("{section} .stick > p > *")).chunks(2).list() {
+      pieces = tab.texts(css("{section} .stick:nth-of-type({row + 1}) li"))
+      found.push("{size}|{heading.join(", ")}|{pieces.join(", ")}")
+    }
+  }
+
+  found
+}

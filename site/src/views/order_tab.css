@@ -7,6 +7,7 @@
   border: 1px solid var(--border);
   border-radius: 10px;
 }
+h3 { margin: 0.5rem 0 -0.5rem; font-size: 1.1rem; }
 fieldset { min-width: 0; margin: 0; padding: 0; border: 0; overflow-wrap: anywhere; }
 .row { --gap: 0.25rem 1.25rem; }
 

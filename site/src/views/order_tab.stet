@@ -4,6 +4,7 @@ import ../rules/timber { Section }
 import ../state
 import ./lengths_field { LengthsField }
 import ./number_field { Millimetres, refuse }
+import ./saw_plan { SawPlan }
 import ./timber_order { Coverage, OrderTable }
 
 pub view OrderTab() {
@@ -17,7 +18,12 @@ pub view OrderTab() {
       <OwnLengths needed={@order.sizes}/>
     </div>
     <Coverage job={state.current_job} order={@order}/>
-    <OrderTable order={@order}/>
+    if not @order.sticks.is_empty() {
+      <h3>"To buy"</h3>
+      <OrderTable order={@order}/>
+      <h3>"Saw plan"</h3>
+      <SawPlan job={state.current_job} order={@order}/>
+    }
   </div>
 }
 
