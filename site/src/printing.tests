@@ -1,5 +1,5 @@
 import test_tabs { css, open_tab, role }
-import ./steps { enter, rows }
+import ./steps { enter, left_out, rows, saw_plan, to_buy }
 
 with test_tabs
 
@@ -15,6 +15,8 @@ test "the printout has each wall's list and marks, and nothing else of the page"
     "Bathroom: cutting list",
     "Bathroom: plate marks",
     "All walls: cutting list",
+    "Timber order",
+    "Saw plan",
   ]
   expect rows(tab, selector: ".site-sheet:nth-of-type(1)") == on_screen
   expect tab.count(css(".site-sheet:nth-of-type(1) .tag")) == 48
@@ -41,7 +43,7 @@ test "the sheets stop saying that the sizes aren't confirmed once they are" {
   tab.click("Lintel table")
   tab.click("This table and every wall's sizes are from my engineer")
   tab.press("ctrl+p")
-  expect tab.count(css(".site-sheet")) == 5 and tab.count(css(".site-sheet strong")) == 0
+  expect tab.count(css(".site-sheet")) == 7 and tab.count(css(".site-sheet strong")) == 0
 }
 
 test "a lintel that's thinner than its wall is to be packed out, on the page and on the sheets" {
@@ -54,4 +56,37 @@ test "a lintel that's thinner than its wall is to be packed out, on the page and
   expect tab.texts(css(".bench .packing")) == notes
   tab.click("Print site sheets")
   expect tab.texts(css(".site-sheet:nth-of-type(1) .packing")) == notes
+}
+
+test "the order and the saw plan are printed as on the tab, and both say what's left out" {
+  tab = open_tab("/")
+  tab.click("Timber order")
+  enter(tab, "Stock lengths", "5400, 2400, 5400")
+  tab.click("Print site sheets")
+  (order_sheet, plan_sheet) = (".site-sheet:nth-of-type(6)", ".site-sheet:nth-of-type(7)")
+  expect to_buy(tab, selector: order_sheet) == to_buy(tab) and to_buy(tab).size == 4
+  expect saw_plan(tab, selector: plan_sheet) == saw_plan(tab) and saw_plan(tab).size > 4
+  expect saw_plan(tab, selector: order_sheet) == []
+  for sheet in [order_sheet, plan_sheet] {
+    expect left_out(tab, selector: sheet) == left_out(tab) and left_out(tab).size == 2
+    expect tab.has_text(css("{sheet} .covers"), "covers North, Bathroom")
+  }
+}
+
+test "a job of one wall has its order printed too, and says if that wall isn't ticked" {
+  is_ticked = each(true, false)
+  tab = open_tab("/")
+  tab.click("Remove wall")
+  tab.click("Timber order")
+  if not is_ticked { tab.click(role(:checkbox, "Bathroom")) }
+  tab.click("Print site sheets")
+  expect tab.texts(css(".site-sheet h2"))
+    == ["Bathroom: cutting list", "Bathroom: plate marks", "Timber order", "Saw plan"]
+  covers = if is_ticked {
+    "This order covers Bathroom: 23 pieces on 8 sticks."
+  } else {
+    "No wall is ticked, so there's nothing to buy."
+  }
+
+  expect tab.texts(css(".site-sheet .covers")) == [covers, covers]
 }

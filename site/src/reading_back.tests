@@ -2,13 +2,16 @@
 // drawing, list, marks and warnings back against its frame.
 import json
 import test_tabs { BrowserTab, css, open_blank_tab }
+import ./rules/cutting { cutting_list }
 import ./rules/frame { Frame }
 import ./rules/job { Job }
 import ./rules/lintels { Lintel }
+import ./rules/order { Order }
 import ./rules/sketches { Sketch }
 import ./rules/timber { Role, Timber }
 import ./rules/wall { Fixture, Position, Sizes, Wall }
 import ./rules/warnings { warnings }
+import ./steps { left_out, saw_plan, to_buy }
 
 with test_tabs
 
@@ -209,6 +212,74 @@ test "the printout has each of many walls just as it's framed, and then all of t
 
   expect_listed(tab, ".site-sheet:nth-of-type(11)", every_timber)
   expect tab.count(css(".site-sheet .whole-job .alert")) == 7
+}
+
+// Written out piece by piece, the saw plan and what's left out are the ticked walls' cutting lists.
+// Written out stick by stick, the order is the saw plan.
+fn expect_ordered(tab: BrowserTab, job: Job, order_place: Str, plan_place: Str) {
+  var wanted = List<Text>(), shown = List<Text>(), cut = List<Text>(), bought = List<Text>()
+  for wall in job.walls.filter(it => it.is_ticked) {
+    for at, line in cutting_list(Frame(wall, job.lintels).timbers) {
+      wanted.extend(List.filled(line.quantity, "{wall.name} {at + 1} {line.cut.length}"))
+    }
+  }
+
+  for row in saw_plan(tab, selector: plan_place) {
+    [size, heading, pieces] = row.split('|').list() else panic("a row has three parts")
+    words = heading.replace(",", "").words().list().map(it => Text(it))
+    for _ in 0..whole(words[0]) {
+      cut.push("{size} {words[2]}")
+      for piece in pieces.split(',') { shown.push(piece.trim().cut_text(" rip to").0) }
+    }
+  }
+
+  for line in left_out(tab, selector: plan_place) {
+    name = line.cut_text(" (").0.replace(" item", "")
+    words = (line.cut_text("), ").1 else "").cut('.').0.words().list()
+    shown.extend(List.filled(whole(words[0]), "{name} {words[2]}"))
+  }
+
+  for row in to_buy(tab, selector: order_place) {
+    cells = row.split('|').list()
+    for words in cells[1].words().list().chunks(3) {
+      bought.extend(List.filled(whole(words[0]), "{cells[0]} {words[2]}"))
+    }
+  }
+
+  expect shown.sorted() == wanted.sorted() and bought.sorted() == cut.sorted()
+}
+
+fn whole(text: Str) -> Int { text.to_int() else panic("it's a number") }
+
+test "an awkward job's order has every piece once, on the tab and on paper" {
+  var job = awkward_job()
+  job.walls[2].is_ticked = false
+  job.stock.lengths = [4800, 900, 2400]
+  expect Order(job).left_out.any(it => it.size is none)
+  expect Order(job).left_out.any(it => it.cut.role == :top_plate)
+  tab = open_job(job)
+  tab.click("Timber order")
+  expect_ordered(tab, job, ".lists", ".lists")
+  tab.click("Print site sheets")
+  expect_ordered(tab, job, ".site-sheet:nth-of-type(12)", ".site-sheet:nth-of-type(13)")
+  for place in [".lists", ".site-sheet:nth-of-type(12)", ".site-sheet:nth-of-type(13)"] {
+    expect tab.count(css("{place} .alert")) == 6
+  }
+}
+
+test "an order of many sizes is printed whole" {
+  walls = List.filled_by(60, index => Wall {
+    name: "Nib {index}",
+    length: 300,
+    height: 600,
+    sizes: Sizes { grade: "F{index}" },
+  })
+
+  job = Job { name: "Many", walls, lintels: [] }
+  tab = open_job(job)
+  tab.click("Print site sheets")
+  expect to_buy(tab, selector: ".printout").size == 60
+  expect_ordered(tab, job, ".printout", ".printout")
 }
 
 test "two grades that differ only by a space are both added up" {

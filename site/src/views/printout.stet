@@ -4,12 +4,15 @@ import widgets/dialog
 import ../rules/cutting { cutting_list }
 import ../rules/frame { Frame }
 import ../rules/job { Job }
+import ../rules/order { Order }
 import ../rules/wall { Wall }
 import ../state
 import ./checks { Packings, Warnings }
 import ./cutting_table { CuttingTable }
 import ./elevation { Drawing, Paper }
+import ./saw_plan { SawPlan }
 import ./strips { Strips }
+import ./timber_order { Coverage, OrderTable }
 import ./whole_job { WholeJob }
 
 pub view Printout(on.close) {
@@ -32,6 +35,7 @@ pub view Printout(on.close) {
     if @is_every_wall and @job.walls.size > 1 {
       <SiteSheet job={@job} title="All walls: cutting list"><WholeJob job={@job}/></SiteSheet>
     }
+    if @is_every_wall { <OrderSheets job={@job}/> }
   </dialog.Dialog>
 }
 
@@ -55,6 +59,20 @@ view WallSheets(job: Job, wall: Wall) {
   <SiteSheet job={job} title="{wall.name}: plate marks">
     <Warnings wall={wall} lintels={job.lintels}/>
     <Strips wall={wall} frame={@frame}/>
+  </SiteSheet>
+}
+
+// The order goes to the yard and the plan stays at the saw, so each says what's left out.
+view OrderSheets(job: Job) {
+  live order = Order(job)
+
+  <SiteSheet job={job} title="Timber order">
+    <Coverage job={job} order={@order}/>
+    <OrderTable order={@order}/>
+  </SiteSheet>
+  <SiteSheet job={job} title="Saw plan">
+    <Coverage job={job} order={@order}/>
+    <SawPlan job={job} order={@order}/>
   </SiteSheet>
 }
 
