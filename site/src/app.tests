@@ -154,6 +154,7 @@ test "every list fits a phone" {
   tab = open_tab("/")
   tab.resize(390, 800)
   expect not tab.overflows_horizontally(css(".cutting > :first-child"))
+  expect not tab.overflows_horizontally(css(`.lists > [role="tablist"]`))
   for listing in ["Plate marks", "Lintel table", "All walls", "Timber order", "Cutting list"] {
     tab.click(listing)
     expect not tab.overflows_horizontally(css("html"))

@@ -16,5 +16,6 @@ fieldset { min-width: 0; margin: 0; padding: 0; border: 0; overflow-wrap: anywhe
 
 @media (width < 40rem) {
   .stock { grid-template-columns: minmax(0, 1fr); }
-  .own-lengths { grid-template-columns: 7.5rem minmax(0, 1fr) auto; gap: 0.25rem; }
+  .own-lengths { grid-template-columns: minmax(0, 1fr) auto; gap: 0.1rem 0.25rem; }
+  .own-lengths > span { grid-column: 1 / -1; }
 }

@@ -11,13 +11,13 @@ h4 { margin: 0; padding-bottom: 0.2rem; border-bottom: 1px solid var(--border); 
   margin-block: 0.15rem 0.25rem;
   overflow: hidden;
   outline: 1px solid var(--grain);
-  background: repeating-linear-gradient(135deg, var(--paper) 0 4px, var(--grain) 4px 5px);
+  background: repeating-linear-gradient(135deg, var(--paper) 0 40%, var(--grain) 40% 50%) 0 0 / 8px 8px;
 }
 .bar > div {
   flex: none;
   container-type: inline-size;
   background: var(--pine);
-  box-shadow: inset -1px 0 var(--grain);
+  box-shadow: inset -1px 0 var(--grain), 1px 0 var(--grain);
   color: #222;
   font-size: 0.75rem;
   line-height: 1.3rem;
