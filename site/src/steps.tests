@@ -31,7 +31,8 @@ pub const example_order: List<Text> = [
   "90 × 35 MGP10|1 of 2400|2.4 m",
 ]
 
-// Each row of the saw plan that `selector` finds, as its size, its count and offcut, and its pieces.
+// Each row of the saw plan that `selector` finds, as its size, its count and offcut, and its
+// pieces.
 pub fn saw_plan(tab: BrowserTab, selector: Str = ".lists") -> List<Text> {
   var found = List<Text>()
   for at, size in tab.texts(css("{selector} .saw-plan h4")) {

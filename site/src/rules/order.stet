@@ -39,8 +39,16 @@ pub fn Order.new(job: Job) -> Order {
 }
 
 fn sizes_of(pieces: [Piece]) -> List<Section> {
+  claim every size: Section {
+    result.count(it => it == size) == if pieces.any(it => it.size == size) { 1 } else { 0 }
+  }
+
   var sizes = List<Section>()
-  for piece in pieces {
+  for at, piece in pieces {
+    invariant every size: Section {
+      sizes.count(it => it == size) == if pieces[..at].any(it => it.size == size) { 1 } else { 0 }
+    }
+
     if piece.size is some(size) and not sizes.has(size) { sizes.push(size) }
   }
 

@@ -44,9 +44,17 @@ pub fn sticks_for(pieces: [Piece], stock: Stock) -> List<Stick> {
   proved require every piece in pieces { can_be_cut(piece, stock) }
   claim every piece: Piece { times_cut(result, piece) == pieces.count(it => it == piece) }
   claim every stick in result { stick.is_sound(stock) and stick.is_shortest(stock) }
+  claim every stick in result { pieces.any(it => it.size == stick.size) }
 
   var sticks = List<Stick>()
-  for piece in pieces {
+  for at, piece in pieces {
+    invariant every done: Piece {
+      times_cut(sticks, done) == pieces[..at].count(it => it == done)
+    }
+
+    invariant every stick in sticks { stick.is_sound(stock) }
+    invariant every stick in sticks { pieces.any(it => it.size == stick.size) }
+
     size = piece.size else panic("a piece that can be cut has a size")
     used = piece.cut.length + stock.saw_cut
     room = sticks.find_where(it => it.used + piece.cut.length <= it.length and it.size == size)
@@ -62,6 +70,10 @@ pub fn sticks_for(pieces: [Piece], stock: Stock) -> List<Stick> {
 }
 
 fn shortened(stick: Stick, stock: Stock) -> Stick {
+  proved require stick.is_sound(stock)
+  claim result.is_sound(stock) and result.is_shortest(stock)
+  claim identical(result, Stick { ..stick, length: result.length })
+
   long_enough = stock.lengths_for(stick.size).filter(it => it >= stick.used - stock.saw_cut)
   Stick { ..stick, length: long_enough.min() else panic("its own length holds its pieces") }
 }
