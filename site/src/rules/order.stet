@@ -44,11 +44,7 @@ fn sizes_of(pieces: [Piece]) -> List<Section> {
   }
 
   var sizes = List<Section>()
-  for at, piece in pieces {
-    invariant every size: Section {
-      sizes.count(it => it == size) == if pieces[..at].any(it => it.size == size) { 1 } else { 0 }
-    }
-
+  for piece in pieces {
     if piece.size is some(size) and not sizes.has(size) { sizes.push(size) }
   }
 

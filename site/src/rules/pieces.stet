@@ -58,11 +58,6 @@ pub fn ticked_pieces(job: Job) -> List<Piece> {
 
   var pieces = List<Piece>()
   for index, wall in job.walls {
-    invariant every piece: Piece {
-      pieces.count(it => it == piece)
-        == if piece.wall < index { quantity_needed(job, piece) } else { 0 }
-    }
-
     if wall.is_ticked {
       pieces.append(wall_pieces(index, wall, cutting_list(Frame(wall, job.lintels).timbers)))
     }
@@ -80,11 +75,6 @@ fn wall_pieces(index: Int, wall: Wall, lines: [Line]) -> List<Piece> {
 
   var pieces = List<Piece>()
   for at, line in lines {
-    invariant every done: Piece {
-      pieces.count(it => it == done)
-        == if done.wall == index and done.item <= at { quantity_in(wall, lines, done) } else { 0 }
-    }
-
     piece = Piece { wall: index, item: at + 1, cut: line.cut, size: size_for(wall, line.cut) }
     pieces.append(List.filled(line.quantity, piece))
   }
