@@ -1,6 +1,6 @@
 # Stud Wall Framer
 
-A web page that turns an engineer's timber sizes into wall frames, for an Australian owner-builder. Drag a window, and the studs, the lintel and the short pieces rebuild around it. It prints each wall's drawing, its cutting list, and a strip of marks for its top and bottom plates.
+A web page that turns an engineer's timber sizes into wall frames, for an Australian owner-builder. Drag a window, and the studs, the lintel and the short pieces rebuild around it. It prints each wall's drawing, its cutting list, and a strip of marks for its top and bottom plates, and says what timber to order and how to cut it.
 
 It does no engineering, and checks nothing against AS 1684. The sizes that it starts with are made up, and it says so until you confirm your own. It doesn't cover bracing, tie-down, point loads or raked walls.
 
@@ -14,11 +14,12 @@ It's written in Stet, whose pages are experimental. It has been tried only in Ch
 1. Copy your engineer's lintels into **Lintel table**.
 2. Give each wall its length, height, timber sizes and sheet width, in millimetres.
 3. Add windows, doors and adjoining walls. Drag them, stretch them by their dots, or type their sizes. The arrow keys move the focused one by 10, or by 100 with Shift. Delete removes it, and Escape abandons a drag.
-4. Settle any red warning, and press **Print site sheets**.
+4. In **Timber order**, tick the walls that you're buying for, and enter your yard's stock lengths, with commas or spaces between them.
+5. Settle any red warning, and press **Print site sheets**.
 
 Your browser keeps one job, and edits can be undone until the page is closed. **Job** saves it to a file, or opens another, and asks before it replaces your work.
 
-If a hand-edited file lacks one of a wall's timber sizes, spacings or sheet sizes, it gets the page's starting size, even if the job says that its sizes are confirmed. There's no starting size for a wall's length or height, a fixture or a lintel row, so a file that lacks one of those is refused.
+If a hand-edited file lacks one of a wall's timber sizes, spacings or sheet sizes, it gets the page's starting size, even if the job says that its sizes are confirmed. The same goes for the stock lengths, the saw cut and the ticks. There's no starting size for a wall's length or height, a fixture or a lintel row, so a file that lacks one of those is refused.
 
 ## The rules that it keeps
 
@@ -34,23 +35,27 @@ These are proved, for every wall and table that the page accepts.
 - **No bay is clear for more than the nogging spacing,** unless it's under 30 mm wide. That's measured between the faces of the plates, noggings, sill trimmers and lintels, and leaves out holes.
 - **Every timber of a frame is in the cutting list exactly once,** with its size and the length that it has in the frame. Each line's quantity is the number of timbers of that part, size and length. The same holds of the list for all walls, and a size's total is the sum of its lines, without upright or flat packers.
 - **Each upright that's nailed to a plate has exactly one mark on that plate,** on the strip that shows its place, and there are no other marks.
+- **Every piece in a ticked wall's cutting list is on exactly one stick of the right size, or is left out of the order,** with its own wall, item number and length. Nothing else is in either. A piece is left out only if it has no size, or is longer than every stock length for it.
+- **Every stick is a stock length for its size, and holds its pieces and saw cuts.** None is empty, and no shorter stock length would hold its pieces.
+- **The order buys exactly the saw plan's sticks.** Its count for each size and length, and the count on each row of the plan, is the number of such sticks.
 - **A fixture that's moved goes just where it's sent if that's inside the wall,** and one that's inside can't be moved out. Working out where a drag sends it is only tested.
 - **Framing a wall and finding its warnings always finish,** and never panic.
 
 This is where the proofs stop.
 
-- They're about the frame, the lists and the marks as values. No claim says what the page draws from them.
+- They're about the frame, the lists, the marks and the order as values. No claim says what the page draws from them.
 - A lintel with no size is drawn in red, and fills all the room up to the top plate. It counts as timber too, so spacing, backing and noggings mean nothing above that opening until it has a size.
 - They say that there's timber where it's needed, and not that there's none where it shouldn't be.
-- The claims about lists and marks are about calls that return. Their limits, such as 15 mm, are this README's, and nothing proves that those are enough.
+- The claims about lists, marks and the order are about calls that return. Their limits, such as 15 mm, are this README's, and nothing proves that those are enough.
 
 These are only tested.
 
 - That no two timbers overlap, counting a lintel and its packing as side by side (so nothing is packed twice, and a flat packer's gap holds no uprights), none crosses a hole, each lintel rests on its row's number of jambs between full-height timbers, and each window has a sill trimmer. These are tried on generated, crowded walls of any height, sizes and lintel table, with their fixtures in any order.
 - On the same walls: where plates are joined and lapped, the 900 mm between an adjoining wall's blocks, the order of the marks, and that no fixture is framed twice.
 - By example: that bays are equal and noggings are even and staggered, what each piece is called, the reason that a warning gives, and rounding totals up to metres.
+- Which stick each piece goes on and in what order, the offcuts, the rip marks and the order's metres. These are compared with a slow model of the plan by hand, on generated walls and stock.
 - Adding, snapping and stretching fixtures, by mouse, finger and keys, and undo.
-- All that the page draws, saves and prints. Page tests open awkward and generated jobs, and read the drawing, the lists, the marks, the packing notes and the warnings back against their frames. That a job outlasts a killed browser has been tried only by hand.
+- All that the page draws, saves and prints. Page tests open awkward and generated jobs, and read the drawing, the lists, the marks, the packing notes and the warnings back against their frames, and the order and the saw plan against the cutting lists. That a job outlasts a killed browser has been tried only by hand.
 
 A measurement's limits are checked as it's typed, or read from a file or the browser's storage.
 
@@ -83,8 +88,8 @@ The brief leaves these open, so check them against your engineer's details.
 
 ## The code
 
-- `site/src/rules/` has the framing and its claims, with no vars or views. Begin at `frame.stet`. Its claims are written in the terms of `promises.stet`, which repeats some of the code's sums on purpose, so don't merge the two.
+- `site/src/rules/` has the framing and its claims, with no vars or views. Begin at `frame.stet`. Its claims are written in the terms of `promises.stet`, which repeats some of the code's sums on purpose, so don't merge the two. The timber order and its claims begin at `order.stet`.
 - `site/src/state.stet` has the saved job and its history, and `editing.stet` the changes to it.
 - `site/src/views/` draws it.
 
-It uses Stet's look, data_table, zoomable, undo, uploads, icons, dialog, toasts, tabs, menus, tooltips and shortcuts. It leaves out data_table's grid, since a lintel table has only a few rows, and plain fields in its cells show that they can be edited.
+It uses Stet's look, data_table, zoomable, undo, uploads, icons, dialog, toasts, tabs, menus, tooltips and shortcuts. It leaves out data_table's grid, since a lintel table has only a few rows, and plain fields in its cells show that they can be edited. It leaves out combobox's MultiSelect for the stock lengths, since that takes each entry as its comma is typed: "4,800" would add an 800, where a plain field refuses the whole list.
