@@ -21,6 +21,7 @@ test "the printout has each wall's list and marks, and nothing else of the page"
   expect rows(tab, selector: ".site-sheet:nth-of-type(1)") == on_screen
   expect tab.count(css(".site-sheet:nth-of-type(1) .tag")) == 48
   expect tab.count(css(".site-sheet:nth-of-type(2) .mark")) == 41
+  expect tab.texts(css(".stick small")).last() == "90 × 35 MGP10"
   expect not tab.is_visible("Close") and not tab.is_visible(css("#board"))
 }
 

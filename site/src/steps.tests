@@ -37,7 +37,7 @@ pub fn saw_plan(tab: BrowserTab, selector: Str = ".lists") -> List<Text> {
   var found = List<Text>()
   for at, size in tab.texts(css("{selector} .saw-plan h4")) {
     section = "{selector} .saw-plan section:nth-of-type({at + 1})"
-    for row, heading in tab.texts(css("{section} .stick > p > *")).chunks(2).list() {
+    for row, heading in tab.texts(css("{section} .stick > p > :is(b, span)")).chunks(2).list() {
       pieces = tab.texts(css("{section} .stick:nth-of-type({row + 1}) li"))
       found.push("{size}|{heading.join(", ")}|{pieces.join(", ")}")
     }

@@ -4,6 +4,10 @@ h4 { margin: 0; padding-bottom: 0.2rem; border-bottom: 1px solid var(--border); 
 .stick { padding-top: 0.6rem; break-inside: avoid; font-variant-numeric: tabular-nums; }
 .stick p { display: flex; gap: 0.75rem; }
 
+/* On paper a size runs over many pages, so each row repeats it. */
+small { margin-inline-start: auto; }
+@media screen { small { display: none; } }
+
 /* What no piece covers is the offcut. */
 .bar {
   display: flex;

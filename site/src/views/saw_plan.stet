@@ -30,7 +30,11 @@ fn percent(part: Int, whole: Int) -> F64 { F64(part) * 100.0 / F64(whole) }
 // A short piece is only a sliver of the bar, so the pieces are named below it, in the same order.
 view Row(job: Job, stick: Stick, count: Int, full_width: Int) {
   <div class="stick">
-    <p><b>"{count} of {stick.length}"</b><span class="muted">"offcut {stick.offcut()}"</span></p>
+    <p>
+      <b>"{count} of {stick.length}"</b>
+      <span class="muted">"offcut {stick.offcut()}"</span>
+      <small class="muted">{stick.size.text()}</small>
+    </p>
     <div class="bar" aria-hidden="true" style.width="{percent(stick.length, full_width)}%">
       for i, piece in stick.pieces key i {
         <div
