@@ -12,7 +12,7 @@ It's written in Stet, whose pages are experimental. It has been tried only in Ch
     stet release        # writes the site to site/dist
 
 1. Copy your engineer's lintels into **Lintel table**.
-2. Give each wall its length, height, timber sizes and sheet width, in millimetres.
+2. Give each wall its length, height, timber sizes and sheet width, in millimetres. If its two faces' sheets break at different places, tick **Other face is different**.
 3. Add windows, doors and adjoining walls. Drag them, stretch them by their dots, or type their sizes. The arrow keys move the focused one by 10, or by 100 with Shift. Delete removes it, and Escape abandons a drag.
 4. In **Timber order**, tick the walls that you're buying for, and enter your yard's stock lengths, with commas or spaces between them.
 5. Settle any red warning, and press **Print site sheets**.
@@ -69,11 +69,20 @@ The brief leaves these open, so check them against your engineer's details.
 - A lintel sits at the head, on as many jamb studs as its row says, with a king stud at each end. One that's thinner than the wall is set flush with one face, and its lintel packing with the other, whether or not a join crosses it. The packing is drawn as a dashed outline inside the lintel, counts in the metres of its size, and has no plate mark. The whole job has one lintel table.
 - An opening has room if its jambs and kings are inside the wall, its lintel is under the top plates, and a window's sill trimmer is above the bottom plate. A lintel with no size needs 20 mm, and gets the most jambs of any row. Two openings need room for one king between their jambs, and an adjoining wall can't end in a hole.
 - A wall is framed as if what has no room weren't there. Two fixtures that clash are both left out and flagged, even if one of them has no room for another reason. A window above a door or another window is a clash.
-- A wall has one sheet layout, running both ways from "Sheets start at". If the cladding and the lining break at different places, or a lining starts again at an adjoining wall, only the layout that you enter is backed. Horizontal sheet joins aren't backed.
-- Jambs are placed first, then kings, then the studs beside adjoining walls, and then those behind sheet joins. Each uses timber that's already there if it can, and otherwise stands hard against it. A sliver that has to be solid gets an upright packer, which may be ripped as thin as 1. What's left is divided into equal bays, so 450 spacing behind 1200 sheets comes out at 400.
+- A wall has one sheet layout, or one for each face, and the joins of both are backed. So a different other face can add studs and move others, and change the cutting list, the marks and the order. If a lining starts again at an adjoining wall, only the layout that you enter is backed. Horizontal sheet joins aren't backed.
+- Jambs are placed first, then kings, then the studs beside adjoining walls, and then those behind sheet joins, from left to right whichever face they're on. Each uses timber that's already there if it can, and otherwise stands hard against it. A sliver that has to be solid gets an upright packer, which may be ripped as thin as 1. What's left is divided into equal bays, so 450 spacing behind 1200 sheets comes out at 400.
 - A flat packer is the wall's timber depth × its gap, in the wall's grade. It has no plate mark, and stays out of the metres even when it's as thick as a stud.
 - Noggings divide the studs' height evenly, and are staggered above and below each level. A gap of under 30 mm gets none. One that would run into an opening's frame is left out, or goes on the other side of its level if the spacing needs it. Behind an adjoining wall, blocks at most 900 apart take their place.
 - The bottom plate runs through doorways, to be cut out later. Long plates are joined on the middle of a line of studs. Where they can be, joins are kept clear of openings, and two top plates are lapped by 1200. Plates aren't lapped at corners.
+
+## The sheets on a wall's two faces
+
+- Each face's sheets run both ways from their own start, which is measured from the drawing's left end. A wall's ends aren't joins.
+- **Other face is different** gives the other face its own width and start, with the same limits. They begin as the first face's, don't follow them afterwards, and are forgotten when it's turned off.
+- All of that belongs to the wall: it's copied, saved and undone with it. A new wall, and each wall of an older job, has it off.
+- A wall with it off, or with the same joins on both faces, has the frame, cutting list and marks of its first face alone.
+- While it's on, the drawing has a key, and shows the first face's joins dashed, the other face's dotted and shared ones solid. On the page, "Sheet joins" hides them all, and their key. The figure under the drawing counts a shared join once.
+- Under the plate marks, a line gives the joins from left to right. While it's on, each face has a line.
 
 ## How it orders timber
 
