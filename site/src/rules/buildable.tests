@@ -4,7 +4,7 @@ import ./frame { Frame }
 import ./lintels { Lintel }
 import ./sketches { Clearance, Sketch }
 import ./timber { Timber }
-import ./wall { Wall }
+import ./wall { Position, Sheets, Wall }
 
 // The heights that the studs run between, worked out here and not by Wall.
 fn between_plates(wall: Wall) -> (Int, Int) {
@@ -85,6 +85,12 @@ test "a tape across the wall finds no gap over the spacing, and no bare join or 
     fixings.extend([join - 15, join, join + 14])
   }
 
+  if wall.other_sheets is some(other) {
+    for join in other.start % other.width..wall.length by other.width {
+      fixings.extend([join - 15, join, join + 14])
+    }
+  }
+
   for it in frame.junctions { fixings.extend([it.left - 25, it.left + it.width + 24]) }
 
   // What the tape crosses can only change where a timber starts or ends.
@@ -134,6 +140,19 @@ test "the order that fixtures were added in doesn't change their holes or lintel
   in_order = Wall { ..wall, fixtures: wall.fixtures.sorted_by(it => it.left) }
   expect Frame(wall, sketch.lintels()).openings.sorted_by(it => it.left)
     == Frame(in_order, sketch.lintels()).openings
+}
+
+test "another face that has no joins of its own changes nothing in the frame" (
+  sketch: Sketch,
+  sheets_along: Clearance,
+) {
+  one_face = Wall { ..sketch.wall(), other_sheets: none }
+  (width, start) = (one_face.sheet_width, one_face.sheet_start)
+  further: Position = start + width * (sheets_along % 13)
+  for other in [Sheets { width, start: further }, Sheets { width: 2 * width, start }] {
+    expect Frame(Wall { ..one_face, other_sheets: other }, sketch.lintels())
+      == Frame(one_face, sketch.lintels())
+  }
 }
 
 test "plates are joined on studs, and lapped and clear of openings if they can be" (

@@ -1,5 +1,6 @@
 import ./helpers { door, junction, two_lintels, wall_with, window }
 import ./openings { opening_for }
+import ./wall { Position, Sheets }
 
 fn lefts(wall: Wall) -> List<Int> {
   openings = wall.fixtures.filter_map(fixture => opening_for(wall, two_lintels, fixture))
@@ -9,6 +10,21 @@ fn lefts(wall: Wall) -> List<Int> {
 
 test "a plain wall has a stud centred on each sheet join, and the rest between" {
   expect lefts(wall_with([])) == [0, 589, 1178, 1778, 2378, 2966, 3555]
+}
+
+test "the other face's joins get studs too, and the bays are divided between them all" {
+  expect lefts(Wall { ..wall_with([]), other_sheets: Sheets { width: 1350, start: 0 } })
+    == [0, 589, 1178, 1328, 1853, 2378, 2678, 3116, 3555]
+}
+
+fn lefts_with_other_join(start: Position) -> List<Int> {
+  lefts(Wall { ..wall_with([], length: 1800), other_sheets: Sheets { width: 6000, start } })
+}
+
+test "two faces' joins that are close share a stud if it backs both, or get two side by side" {
+  expect lefts_with_other_join(1208) == [0, 589, 1178, 1755]
+  expect lefts_with_other_join(1209) == [0, 589, 1178, 1223, 1755]
+  expect lefts_with_other_join(1191) == [0, 584, 1169, 1214, 1755]
 }
 
 test "a join that lands on a king stud needs no stud of its own" {

@@ -2,7 +2,7 @@
 // that fits, so a sketch places each one in relation to the wall and to its neighbour.
 import random
 import ./lintels { Jambs, Lintel, Side, lintel_for }
-import ./wall { Fixture, Height, Rise, Sizes, Wall }
+import ./wall { Fixture, Height, Rise, Sheets, Sizes, Wall }
 
 type Kind = door | window | junction
 type Gap = Int where 0 <= it <= 700
@@ -10,6 +10,9 @@ type Across = Int where 50 <= it <= 2600
 type Span = Int where 100 <= it <= 3000
 type Sheet = Int where 300 <= it <= 1400
 type Level = exactly(Rise) | under_plates(Gap) | percent_of_wall(u8)
+
+// The other face's joins are often so near the first's that their studs meet.
+type OtherFace = off | shifted(Clearance) | own(width: Sheet, start: Gap)
 
 // Each fixture is placed a short way after the last, so that their frames often meet.
 data Next { kind: Kind, gap: Gap, width: Across, head: Level, height: Level }
@@ -23,6 +26,7 @@ pub data Sketch {
   sizes: Sizes,
   sheet: Sheet,
   start: Gap,
+  other_face: OtherFace,
   tail: Gap,
   shuffle: u8,
 }
@@ -68,6 +72,11 @@ pub fn Sketch.wall(self) -> Wall {
     sizes: @sizes,
     sheet_width: @sheet,
     sheet_start: @start,
+    other_sheets: match @other_face {
+      :off => none
+      :shifted(shift) => Sheets { width: @sheet, start: @start + shift }
+      :own(width, start) => Sheets { width, start }
+    },
     fixtures,
   }
 }

@@ -32,6 +32,9 @@ pub type Shape = door(head: Rise) | window(head: Rise, height: Rise) | junction
 // Something that's placed in a wall. A door or a window is measured by its hole in the frame.
 pub data Fixture { name: Text, left: Position, width: Width, shape: Shape }
 
+// One face's sheets, which are laid both ways from `start`.
+pub data Sheets { width: SheetWidth = 1200, start: Position = 0 }
+
 pub data Wall {
   name: Text,
   length: Length,
@@ -39,6 +42,8 @@ pub data Wall {
   sizes: Sizes = Sizes {},
   sheet_width: SheetWidth = 1200,
   sheet_start: Position = 0,
+  // This is none unless the builder says that the other face is different.
+  other_sheets: Sheets? = none,
   fixtures: List<Fixture> = [],
   // Whether the timber order covers it.
   is_ticked: Bool = true,
@@ -56,22 +61,35 @@ pub fn Wall.stud_top(self) -> Int {
   @height - if @sizes.has_double_top_plate { 2 * @sizes.plate } else { @sizes.plate }
 }
 
-// Sheets are laid both ways from `sheet_start`, and are cut off at the wall's ends.
-pub spec fn Wall.is_sheet_join(self, x: Int) -> Bool {
+pub fn Wall.first_sheets(self) -> Sheets { Sheets { width: @sheet_width, start: @sheet_start } }
+
+// Each face's sheets are laid both ways from their start, and are cut off at the wall's ends.
+spec fn Wall.is_first_join(self, x: Int) -> Bool {
   0 < x < @length and (x - @sheet_start) % @sheet_width == 0
 }
 
+spec fn Wall.is_other_join(self, x: Int) -> Bool {
+  0 < x < @length and @other_sheets is some(other) and (x - other.start) % other.width == 0
+}
+
+pub spec fn Wall.is_sheet_join(self, x: Int) -> Bool { @is_first_join(x) or @is_other_join(x) }
+
+fn Sheets.meet_at(self, x: Int) -> Bool { x % @width == @start % @width }
+
+// Both faces' joins from left to right, with a shared one once.
 pub fn Wall.sheet_joins(self) -> List<Int> {
   claim every x in 0..@length {
     if @is_sheet_join(x) { result.has(x) }
   }
 
   claim every x in result { @is_sheet_join(x) }
+  claim every i in 1..result.size { result[i - 1] < result[i] }
 
   var joins = List<Int>()
-  first = @sheet_start % @sheet_width
+  first = @first_sheets()
+  other = @other_sheets else first
   for x in 1..@length {
-    if x % @sheet_width == first { joins.push(x) }
+    if first.meet_at(x) or other.meet_at(x) { joins.push(x) }
   }
 
   joins
