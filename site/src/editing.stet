@@ -35,9 +35,22 @@ pub fn rename_wall(name: Str) {
   if not name.is_blank() { state.change_wall(wall => wall.name = name.trim()) }
 }
 
+// The other face begins with the first one's sheets, and forgets its own when it's turned off.
+pub fn set_other_face(is_different: Bool) {
+  state.change_wall(
+    wall => wall.other_sheets = if is_different { wall.first_sheets() } else { none }
+  )
+}
+
 // A new wall starts bare, with the height and the timber of the one that's shown.
 pub fn add_wall() {
-  append_wall(Wall { ..state.shown_wall, length: 3600, sheet_start: 0, fixtures: [] })
+  append_wall(Wall {
+    ..state.shown_wall,
+    length: 3600,
+    sheet_start: 0,
+    other_sheets: none,
+    fixtures: [],
+  })
 }
 
 pub fn copy_wall() { append_wall(state.shown_wall) }

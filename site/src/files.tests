@@ -1,7 +1,7 @@
 import json
 import test_tabs { BrowserTab, css, open_blank_tab, open_tab, role }
 import ./rules/job { Job, example_job }
-import ./steps { chain, enter, example_order, to_buy }
+import ./steps { chain, enter, enter_other_face, example_order, other_sheets, to_buy }
 
 with test_tabs
 
@@ -160,4 +160,65 @@ test "a file with a bad stock length or saw cut is refused" {
   tab = open_tab("/")
   open(tab, json.encode(example_job()).replace(good, bad).bytes)
   expect tab.has_text(css(".toast"), "nothing was changed") and tab.is_disabled("Undo")
+}
+
+test "a wall's other face outlasts a reload, and goes into a file" {
+  tab = open_tab("/")
+  enter_other_face(tab, "2900", "3600")
+  if each(true, false) {
+    tab.reload()
+  } else {
+    pick(tab, "Save to a file")
+    pick(tab, "Start a new job")
+    tab.click("Replace it")
+    expect other_sheets(tab) is none
+    open(tab, tab.downloads()[0].body)
+  }
+
+  expect other_sheets(tab) == "2900 from 3600"
+  tab.click(role(:tab, "Bathroom"))
+  expect other_sheets(tab) is none
+}
+
+test "a job from before the other face opens with it off on every wall" {
+  tab = open_tab("/")
+  if each(true, false) {
+    open(tab, older_job.bytes)
+  } else {
+    tab.store(:unsent, "job", older_job)
+    tab.reload()
+  }
+
+  expect tab.value("Job name") == "Older" and other_sheets(tab) is none
+  tab.click(role(:tab, "Bathroom"))
+  expect other_sheets(tab) is none
+}
+
+fn with_other_sheets(fields: Str) -> Text {
+  older_job.replace(`"sheet_start":0`, `"sheet_start":0,"other_sheets":` + fields)
+}
+
+test "a file whose other face is out of range is refused" {
+  fields = each(
+    `{"width":299,"start":0}`,
+    `{"width":6001,"start":0}`,
+    `{"width":1200,"start":-1}`,
+    `{"width":1200,"start":20001}`,
+  )
+
+  tab = open_tab("/")
+  open(tab, with_other_sheets(fields).bytes)
+  expect tab.has_text(css(".toast"), "nothing was changed") and tab.is_disabled("Undo")
+}
+
+test "one that's at the limits opens, and one that lacks a sheet size gets the starting one" {
+  (fields, shown) = each(
+    (`{"width":300,"start":20000}`, "300 from 20000"),
+    (`{"width":6000}`, "6000 from 0"),
+    (`{"start":450}`, "1200 from 450"),
+  )
+
+  tab = open_tab("/")
+  open(tab, with_other_sheets(fields).bytes)
+  expect other_sheets(tab) == shown
 }

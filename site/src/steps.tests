@@ -6,6 +6,23 @@ pub fn enter(tab: BrowserTab, field: Str, text: Str) {
   tab.press("enter")
 }
 
+pub const other_face = "Other face is different"
+
+pub fn enter_other_face(tab: BrowserTab, width: Str, start: Str) {
+  tab.click(other_face)
+  enter(tab, "Other sheets start at", start)
+  enter(tab, "Other sheet width", width)
+}
+
+// The other face's sheet width and start, or none if it's turned off.
+pub fn other_sheets(tab: BrowserTab) -> Text? {
+  is_on = tab.is_checked(other_face)
+  expect tab.is_visible("Other sheet width") == is_on
+  expect tab.is_visible("Other sheets start at") == is_on
+  if not is_on { return none }
+  "{tab.value("Other sheet width")} from {tab.value("Other sheets start at")}"
+}
+
 // The drawing's dimensions: the distances between openings, then the wall's length and height.
 pub fn chain(tab: BrowserTab) -> Text { tab.texts(css("#board .dimension text")).join(" ") }
 

@@ -2,7 +2,7 @@
 import icons { Icon }
 import ../editing
 import ../rules/placing { kind_of }
-import ../rules/wall { Fixture, Shape, Sizes, Wall }
+import ../rules/wall { Fixture, Shape, Sheets, Sizes, Wall }
 import ../state
 import ./number_field { Millimetres }
 
@@ -145,7 +145,31 @@ view WallFields(wall: Wall) {
       amount={wall.sheet_start}
       on.enter={state.change_wall(it => it.sheet_start = value)}
     />
+    <label class="across">
+      <input
+        type="checkbox"
+        checked={wall.other_sheets is not none}
+        on.change={editing.set_other_face(checked)}
+      />
+      "Other face is different"
+    </label>
+    if wall.other_sheets is some(other) {
+      <Millimetres
+        label="Other sheet width"
+        amount={other.width}
+        on.enter={change_other_sheets(it => it.width = value)}
+      />
+      <Millimetres
+        label="Other sheets start at"
+        amount={other.start}
+        on.enter={change_other_sheets(it => it.start = value)}
+      />
+    }
   </section>
+}
+
+fn change_other_sheets(change: fn(edit Sheets)) {
+  state.change_wall(wall => if edit wall.other_sheets is some(other) { change(edit other) })
 }
 
 fn resize(change: fn(edit Sizes)) { state.change_wall(it => change(edit it.sizes)) }

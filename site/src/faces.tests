@@ -1,0 +1,89 @@
+// A wall whose two faces have different sheets.
+import test_tabs { css, open_tab, role }
+import ./steps { enter, enter_other_face, example_order, other_face, other_sheets, rows, to_buy }
+
+with test_tabs
+
+test "the other face starts off, begins with the first face's sheets, and doesn't follow them" {
+  tab = open_tab("/")
+  expect other_sheets(tab) is none
+  tab.click(other_face)
+  expect other_sheets(tab) == "1200 from 0"
+  enter(tab, "Sheets start at", "1200")
+  enter(tab, "Sheet width", "900")
+  expect other_sheets(tab) == "1200 from 0"
+  tab.click(other_face)
+  tab.click(other_face)
+  expect other_sheets(tab) == "900 from 1200"
+}
+
+test "it begins with a width that was still being typed" {
+  tab = open_tab("/")
+  tab.type("Sheet width", "1350")
+  tab.click(other_face)
+  expect other_sheets(tab) == "1350 from 0"
+}
+
+test "the same joins on both faces leave the cutting list, the marks and the order as they were" {
+  tab = open_tab("/")
+  listed = rows(tab)
+  tab.click("Plate marks")
+  marks = tab.texts(css(".mark"))
+  tab.click(other_face)
+  expect tab.texts(css(".mark")) == marks and marks.size == 41
+  tab.click("Cutting list")
+  expect rows(tab) == listed and tab.texts(css(".figures dd"))[3] == "48"
+  tab.click("Timber order")
+  expect to_buy(tab) == example_order and tab.has_text(css(".covers"), ": 71 pieces on 21 sticks.")
+}
+
+test "a join of the other face that would be in a bay gets a stud, which is listed and marked" {
+  tab = open_tab("/")
+  stud = css(`#board .stud[x="5078"][width="45"]`)
+  expect tab.count(stud) == 0
+  enter_other_face(tab, "6000", "5100")
+  expect tab.count(stud) == 1 and tab.texts(css(".figures dd"))[3] == "50"
+  expect rows(tab).sum(row => row.cut_last('|').1?.to_int() else 0) == 50
+  tab.click("Plate marks")
+  expect tab.texts(css(".mark .figure")).count(it => it == "5078") == 2
+}
+
+test "the other face's fields have the first face's limits, and say why they refuse" {
+  (field, text, reason) = each(
+    ("Other sheet width", "299", "Enter 300 to 6000 mm."),
+    ("Other sheet width", "6001", "Enter 300 to 6000 mm."),
+    ("Other sheets start at", "-1", "Enter 0 to 20000 mm."),
+    ("Other sheets start at", "20001", "Enter 0 to 20000 mm."),
+    ("Other sheets start at", "wide", "Enter a whole number."),
+  )
+
+  tab = open_tab("/")
+  tab.click(other_face)
+  saved = tab.stored(:unsent, "job")
+  enter(tab, field, text)
+  expect tab.has_text(css(".toast"), "{field} wasn't changed. {reason}")
+  expect other_sheets(tab) == "1200 from 0" and tab.stored(:unsent, "job") == saved
+}
+
+test "a copy has its own other face, which Undo brings back and turning it off forgets" {
+  tab = open_tab("/")
+  enter_other_face(tab, "2900", "3600")
+  tab.click("Copy wall")
+  expect tab.value("Wall name") == "Wall 1" and other_sheets(tab) == "2900 from 3600"
+  tab.click(other_face)
+  expect other_sheets(tab) is none
+  tab.click(role(:tab, "North"))
+  expect other_sheets(tab) == "2900 from 3600"
+  tab.click("Undo")
+  expect tab.value("Wall name") == "Wall 1" and other_sheets(tab) == "2900 from 3600"
+  tab.click(other_face)
+  tab.click(other_face)
+  expect other_sheets(tab) == "1200 from 0"
+}
+
+test "a new wall has it off, even after one that has it on" {
+  tab = open_tab("/")
+  enter_other_face(tab, "2900", "3600")
+  tab.click("Add wall")
+  expect tab.value("Wall name") == "Wall 1" and other_sheets(tab) is none
+}
