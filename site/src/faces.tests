@@ -1,6 +1,8 @@
 // A wall whose two faces have different sheets.
-import test_tabs { css, open_tab, role }
-import ./steps { enter, enter_other_face, example_order, other_face, other_sheets, rows, to_buy }
+import test_tabs { BrowserTab, css, open_tab, role }
+import ./steps {
+  enter, enter_other_face, example_order, join_at, other_face, other_sheets, rows, to_buy,
+}
 
 with test_tabs
 
@@ -86,4 +88,57 @@ test "a new wall has it off, even after one that has it on" {
   enter_other_face(tab, "2900", "3600")
   tab.click("Add wall")
   expect tab.value("Wall name") == "Wall 1" and other_sheets(tab) is none
+}
+
+fn expect_joins(tab: BrowserTab, within: Str, first: [Int], other: [Int], shared: [Int]) {
+  expect tab.count(css("{within} .sheet-join")) == first.size + other.size + shared.size
+  for x in first { expect tab.count(css("{within} {join_at(x, "first")}")) == 1 }
+
+  for x in other { expect tab.count(css("{within} {join_at(x, "other")}")) == 1 }
+
+  for x in shared {
+    expect tab.count(css("{within} {join_at(x, "shared")}")) == 1
+  }
+}
+
+fn joins_on_timber(tab: BrowserTab) -> Text { tab.texts(css(".figures dd"))[1] }
+
+fn join_key(tab: BrowserTab, within: Str) -> Text {
+  tab.texts(css("{within} .join-key span")).join(", ")
+}
+
+const full_key = "First face, Other face, Both faces"
+
+test "each join is drawn as one face's or as shared, and is counted once" {
+  tab = open_tab("/")
+  expect_joins(tab, "#board", [1200, 2400, 3600, 4800], [], [])
+  expect join_key(tab, ".bench") == ""
+  tab.click(other_face)
+  expect_joins(tab, "#board", [], [], [1200, 2400, 3600, 4800])
+  expect joins_on_timber(tab) == "4 of 4" and join_key(tab, ".bench") == full_key
+  enter(tab, "Other sheet width", "6000")
+  expect_joins(tab, "#board", [1200, 2400, 3600, 4800], [], [])
+  expect joins_on_timber(tab) == "4 of 4"
+  enter(tab, "Other sheet width", "2400")
+  enter(tab, "Other sheets start at", "4800")
+  expect_joins(tab, "#board", [1200, 3600], [], [2400, 4800])
+  expect joins_on_timber(tab) == "4 of 4"
+  enter(tab, "Other sheets start at", "3600")
+  expect_joins(tab, "#board", [2400, 4800], [], [1200, 3600])
+  enter(tab, "Other sheet width", "2900")
+  expect_joins(tab, "#board", [1200, 2400, 4800], [700], [3600])
+  expect joins_on_timber(tab) == "5 of 5"
+}
+
+test "the switch hides both faces' joins and their key on the page, and they're still printed" {
+  tab = open_tab("/")
+  enter_other_face(tab, "2900", "3600")
+  tab.click(role(:switch, "Sheet joins"))
+  expect_joins(tab, "#board", [], [], [])
+  expect join_key(tab, ".bench") == "" and joins_on_timber(tab) == "5 of 5"
+  tab.click("Print site sheets")
+  (north, bathroom) = (".site-sheet:nth-of-type(1)", ".site-sheet:nth-of-type(3)")
+  expect_joins(tab, north, [1200, 2400, 4800], [700], [3600])
+  expect_joins(tab, bathroom, [1200, 2400], [], [])
+  expect join_key(tab, north) == full_key and join_key(tab, bathroom) == ""
 }

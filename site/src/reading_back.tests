@@ -4,14 +4,15 @@ import json
 import test_tabs { BrowserTab, css, open_blank_tab }
 import ./rules/cutting { cutting_list }
 import ./rules/frame { Frame }
+import ./rules/helpers { joins_by_hand }
 import ./rules/job { Job }
 import ./rules/lintels { Lintel }
 import ./rules/order { Order }
 import ./rules/sketches { Sketch }
 import ./rules/timber { Role, Timber }
-import ./rules/wall { Fixture, Position, Sizes, Wall }
+import ./rules/wall { Fixture, Position, Sheets, Sizes, Wall }
 import ./rules/warnings { warnings }
-import ./steps { left_out, saw_plan, to_buy }
+import ./steps { join_at, left_out, saw_plan, to_buy }
 
 with test_tabs
 
@@ -73,7 +74,13 @@ fn expect_drawn(tab: BrowserTab, within: Str, wall: Wall, frame: Frame) {
     frame.openings.map(it => box(it.left, it.right, it.sill, it.head)),
   )
   expect_just(tab, "{within} .adjoining", frame.junctions.map(it => across(it.left, it.right())))
-  expect_just(tab, "{within} .sheet-join", wall.sheet_joins().map(x => "[x1=\"{x}\"][x2=\"{x}\"]"))
+  expect_just(tab, "{within} .sheet-join", join_selectors(wall))
+}
+
+fn join_selectors(wall: Wall) -> List<Text> {
+  (first, other) = joins_by_hand(wall)
+  first.map(x => join_at(x, if other.has(x) { "shared" } else { "first" }))
+    + other.filter(x => not first.has(x)).map(x => join_at(x, "other"))
 }
 
 // Written out piece by piece, the list is the timbers.
@@ -128,6 +135,8 @@ fn expect_first_wall_shown(job: Job) {
   expect_drawn(tab, "#board", wall, frame)
   expect_listed(tab, ".lists", frame.timbers)
   expect_packing_notes(tab, ".bench", wall, frame)
+  joins = join_selectors(wall).size
+  expect tab.texts(css(".figures dd"))[1] == "{joins} of {joins}"
   expect tab.count(css(".handle")) == wall.fixtures.size
   expect tab.texts(css(".warnings p")) == warnings(wall, job.lintels).map(it => it.text())
   tab.click("Plate marks")
@@ -147,7 +156,15 @@ fn awkward_job() -> Job {
   ]
 
   sizes = Sizes { depth: 70, stud: 35, plate: 45, grade: "F7", nogging_spacing: 1000 }
-  long = Wall { name: "Long", length: 14_500, height: 3050, sizes, fixtures: windows + others }
+  long = Wall {
+    name: "Long",
+    length: 14_500,
+    height: 3050,
+    sizes,
+    other_sheets: Sheets { width: 1350, start: 6000 },
+    fixtures: windows + others,
+  }
+
   var walls: List<Wall> = [long]
   for number in 1..=4 {
     walls.push(Wall {

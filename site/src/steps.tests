@@ -23,6 +23,8 @@ pub fn other_sheets(tab: BrowserTab) -> Text? {
   "{tab.value("Other sheet width")} from {tab.value("Other sheets start at")}"
 }
 
+pub fn join_at(x: Int, faces: Str) -> Text { ".join-{faces}[x1=\"{x}\"][x2=\"{x}\"]" }
+
 // The drawing's dimensions: the distances between openings, then the wall's length and height.
 pub fn chain(tab: BrowserTab) -> Text { tab.texts(css("#board .dimension text")).join(" ") }
 

@@ -1,6 +1,7 @@
 // Frames crowded walls, and inspects the finished timbers as a builder would, without looking at
 // how they were laid out.
 import ./frame { Frame }
+import ./helpers { joins_by_hand }
 import ./lintels { Lintel }
 import ./sketches { Clearance, Sketch }
 import ./timber { Timber }
@@ -85,11 +86,7 @@ test "a tape across the wall finds no gap over the spacing, and no bare join or 
     fixings.extend([join - 15, join, join + 14])
   }
 
-  if wall.other_sheets is some(other) {
-    for join in other.start % other.width..wall.length by other.width {
-      fixings.extend([join - 15, join, join + 14])
-    }
-  }
+  for join in joins_by_hand(wall).1 { fixings.extend([join - 15, join, join + 14]) }
 
   for it in frame.junctions { fixings.extend([it.left - 25, it.left + it.width + 24]) }
 

@@ -22,3 +22,21 @@ pub fn door(left: Position, width: Width) -> Fixture {
 pub fn junction(left: Position) -> Fixture {
   Fixture { name: "A1", left, width: 90, shape: :junction }
 }
+
+// Lays one face's sheets as a builder would, outwards from their start, and gives the edges that
+// are inside the wall from left to right.
+fn laid(length: Int, width: Int, start: Int) -> List<Int> {
+  var edges: List<Int> = [start]
+  while edges[0] > 0 { edges.insert(0, edges[0] - width) }
+
+  while edges[edges.size - 1] < length { edges.push(edges[edges.size - 1] + width) }
+
+  edges.filter(x => 0 < x < length)
+}
+
+// The first face's joins, and the other's.
+pub fn joins_by_hand(wall: Wall) -> (List<Int>, List<Int>) {
+  first = laid(wall.length, wall.sheet_width, wall.sheet_start)
+  other = wall.other_sheets else return (first, [])
+  (first, laid(wall.length, other.width, other.start))
+}

@@ -35,6 +35,13 @@ pub data Fixture { name: Text, left: Position, width: Width, shape: Shape }
 // One face's sheets, which are laid both ways from `start`.
 pub data Sheets { width: SheetWidth = 1200, start: Position = 0 }
 
+// Whose sheets meet at a join.
+pub table Faces | label: Str {
+  first         | "First face"
+  other         | "Other face"
+  shared        | "Both faces"
+}
+
 pub data Wall {
   name: Text,
   length: Length,
@@ -93,4 +100,14 @@ pub fn Wall.sheet_joins(self) -> List<Int> {
   }
 
   joins
+}
+
+pub fn Wall.faces_at(self, join: Int) -> Faces {
+  claim if @is_sheet_join(join) {
+    (result != :other) == @is_first_join(join) and (result != :first) == @is_other_join(join)
+  }
+
+  other = @other_sheets else return :first
+  if not other.meet_at(join) { return :first }
+  if @first_sheets().meet_at(join) { :shared } else { :other }
 }

@@ -28,7 +28,14 @@ text { fill: var(--ink); text-anchor: middle; dominant-baseline: central; pointe
 .hole { fill: none; }
 .glazed { fill: var(--glass); }
 .adjoining { fill: var(--corner); opacity: 0.35; }
-.sheet-join { stroke: var(--chalk); stroke-dasharray: 7 4; pointer-events: none; }
+.sheet-join, .join-key line { stroke: var(--chalk); pointer-events: none; }
+/* Joins differ by their pattern alone, which a black and white print keeps. A dot falls in each gap
+   between dashes, so two joins that are too close to draw apart don't pass for a shared one. */
+.join-first { stroke-dasharray: 7 4; }
+.join-other { stroke-width: 2.25; stroke-linecap: round; stroke-dasharray: 0 5.5; stroke-dashoffset: 2; }
+.join-shared { stroke-width: 2; }
+.join-key { display: flex; flex-wrap: wrap; gap: 0 1.1rem; margin: 0; padding: 0.3rem 1.1rem; font-size: 0.85em; }
+.join-key span { display: flex; align-items: center; gap: 0.5em; }
 .dimension line { stroke: var(--ink); opacity: 0.55; }
 .tag circle { fill: #fff; stroke: var(--grain); stroke-width: 0.75; }
 .tag line { stroke: var(--ink); }

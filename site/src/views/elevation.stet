@@ -4,7 +4,7 @@ import ../rules/cutting { Cut, Line, cut_of }
 import ../rules/frame { Frame }
 import ../rules/openings { Opening }
 import ../rules/timber { Timber }
-import ../rules/wall { Wall }
+import ../rules/wall { Faces, Wall }
 
 // The part of the plane that's shown. `em` is the size of its text.
 pub data Paper { left: Int, top: Int, width: Int, height: Int, em: Int }
@@ -49,7 +49,13 @@ pub view Drawing(
     for i, timber in frame.timbers key i { <Piece timber={timber} is_lit={lit == cut_of(timber)}/> }
     if shows_sheets {
       for x in wall.sheet_joins() {
-        <line class="sheet-join" x1={x} x2={x} y1={-wall.height - @em} y2={@em / 2}/>
+        <line
+          class="sheet-join join-{wall.faces_at(x).name}"
+          x1={x}
+          x2={x}
+          y1={-wall.height - @em}
+          y2={@em / 2}
+        />
       }
     }
     for i, opening in frame.openings key i { <LintelLabel opening={opening} em={@em}/> }
@@ -58,6 +64,23 @@ pub view Drawing(
     }
     <Dimensions wall={wall} openings={frame.openings} em={@em}/>
   </g>
+}
+
+// A wall with one sheet layout has one kind of join, and needs no key.
+pub view JoinKey(wall: Wall) {
+  if wall.other_sheets is not none {
+    <p class="join-key">
+      <b>"Sheet joins"</b>
+      for faces in Faces.all {
+        <span>
+          <svg width="40" height="8" aria-hidden="true">
+            <line class="join-{faces.name}" x1="0" x2="40" y1="4" y2="4"/>
+          </svg>
+          {faces.label}
+        </span>
+      }
+    </p>
+  }
 }
 
 view Piece(timber: Timber, is_lit: Bool) {

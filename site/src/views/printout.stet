@@ -9,7 +9,7 @@ import ../rules/wall { Wall }
 import ../state
 import ./checks { Packings, Warnings }
 import ./cutting_table { CuttingTable }
-import ./elevation { Drawing, Paper }
+import ./elevation { Drawing, JoinKey, Paper }
 import ./saw_plan { SawPlan }
 import ./strips { Strips }
 import ./timber_order { Coverage, OrderTable }
@@ -53,6 +53,7 @@ view WallSheets(job: Job, wall: Wall) {
     >
       <Drawing wall={wall} frame={@frame} lines={@lines} shows_sheets={true} shows_numbers={true}/>
     </svg>
+    <JoinKey wall={wall}/>
     <Packings frame={@frame}/>
     <CuttingTable lines={@lines} label="Timbers for {wall.name}"/>
   </SiteSheet>

@@ -5,6 +5,7 @@ import ../rules/cutting { Cut }
 import ../state
 import ./board { Board }
 import ./checks { Figures, Packings, Warnings }
+import ./elevation { JoinKey }
 
 var shows_sheets = true
 var shows_numbers = false
@@ -34,6 +35,7 @@ pub view Workbench() {
       </label>
     </div>
     <Board shows_sheets={@shows_sheets} shows_numbers={@shows_numbers} lit={@lit}/>
+    if @shows_sheets { <JoinKey wall={state.shown_wall}/> }
     <Warnings wall={state.shown_wall} lintels={state.current_job.lintels}/>
     <Packings frame={state.shown_frame}/>
     <Figures wall={state.shown_wall} frame={state.shown_frame}/>
