@@ -142,3 +142,46 @@ test "the switch hides both faces' joins and their key on the page, and they're 
   expect_joins(tab, bathroom, [1200, 2400], [], [])
   expect join_key(tab, north) == full_key and join_key(tab, bathroom) == ""
 }
+
+fn join_lines(tab: BrowserTab, within: Str = ".lists") -> List<Text> {
+  tab.texts(css("{within} .joins"))
+}
+
+test "while it's off, one line under the plate marks gives the joins" {
+  tab = open_tab("/")
+  tab.click("Plate marks")
+  expect join_lines(tab) == ["Sheets join at 1200, 2400, 3600, 4800."]
+  tab.click(role(:tab, "Bathroom"))
+  expect join_lines(tab) == ["Sheets join at 1200, 2400."]
+  enter(tab, "Sheet width", "3000")
+  expect join_lines(tab) == ["Sheets have no joins."]
+}
+
+test "while it's on, each face has its line" {
+  tab = open_tab("/")
+  tab.click("Plate marks")
+  first = "First face's sheets join at 1200, 2400, 3600, 4800."
+  tab.click(other_face)
+  expect join_lines(tab) == [first, "Other face's sheets join at 1200, 2400, 3600, 4800."]
+  enter(tab, "Other sheet width", "6000")
+  expect join_lines(tab) == [first, "Other face's sheets have no joins."]
+  enter(tab, "Other sheet width", "2400")
+  enter(tab, "Other sheets start at", "4800")
+  expect join_lines(tab) == [first, "Other face's sheets join at 2400, 4800."]
+  enter(tab, "Other sheets start at", "3600")
+  other = "Other face's sheets join at 1200, 3600."
+  expect join_lines(tab) == [first, other]
+  enter(tab, "Sheet width", "6000")
+  expect join_lines(tab) == ["First face's sheets have no joins.", other]
+}
+
+test "each wall's lines are printed with its plate marks" {
+  tab = open_tab("/")
+  enter_other_face(tab, "2900", "3600")
+  tab.click("Print site sheets")
+  expect join_lines(tab, within: ".site-sheet:nth-of-type(2)") == [
+    "First face's sheets join at 1200, 2400, 3600, 4800.",
+    "Other face's sheets join at 700, 3600.",
+  ]
+  expect join_lines(tab, within: ".site-sheet:nth-of-type(4)") == ["Sheets join at 1200, 2400."]
+}

@@ -109,6 +109,14 @@ fn expect_marked(tab: BrowserTab, within: Str, wall: Wall, frame: Frame) {
       nailed.map(it => across(it.left, it.right)),
     )
   }
+
+  (first, other) = joins_by_hand(wall)
+  listed = tab.texts(css("{within} .joins")).map(numbers_in)
+  expect listed == if wall.other_sheets is none { [first] } else { [first, other] }
+}
+
+fn numbers_in(line: Text) -> List<Int> {
+  line.replace(",", "").replace(".", "").words().list().filter_map(word => word.to_int())
 }
 
 // Each piece that's thinner than the wall has a note, which says how far short it is.

@@ -111,3 +111,17 @@ pub fn Wall.faces_at(self, join: Int) -> Faces {
   if not other.meet_at(join) { return :first }
   if @first_sheets().meet_at(join) { :shared } else { :other }
 }
+
+pub fn Wall.first_joins(self) -> List<Int> {
+  claim every x: Int { result.has(x) == @is_first_join(x) }
+  claim every i in 1..result.size { result[i - 1] < result[i] }
+
+  @sheet_joins().filter(x => @faces_at(x) != :other)
+}
+
+pub fn Wall.other_joins(self) -> List<Int> {
+  claim every x: Int { result.has(x) == @is_other_join(x) }
+  claim every i in 1..result.size { result[i - 1] < result[i] }
+
+  @sheet_joins().filter(x => @faces_at(x) != :first)
+}

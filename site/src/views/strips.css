@@ -15,4 +15,4 @@ rect { fill: var(--pine); stroke: var(--grain); stroke-width: 0.5; }
 .mark-packer { fill: var(--packer); }
 
 .letters { display: flex; flex-wrap: wrap; gap: 0.1rem 1.1rem; margin-bottom: 0.5rem; }
-.note { color: var(--muted-foreground); }
+.joins, .note { color: var(--muted-foreground); }

@@ -22,8 +22,24 @@ pub view Strips(wall: Wall, frame: Frame) {
         }
       }
     </p>
+    if wall.other_sheets is none {
+      <Joins whose="Sheets" joins={wall.first_joins()}/>
+    } else {
+      <Joins whose="First face's sheets" joins={wall.first_joins()}/>
+      <Joins whose="Other face's sheets" joins={wall.other_joins()}/>
+    }
     for i, note in notes(wall, frame) key i { <p class="note">{note}</p> }
   </div>
+}
+
+view Joins(whose: Str, joins: [Int]) {
+  <p class="joins">
+    if joins.is_empty() {
+      "{whose} have no joins."
+    } else {
+      "{whose} join at {joins.map(x => "{x}").join(", ")}."
+    }
+  </p>
 }
 
 fn notes(wall: Wall, frame: Frame) -> List<Text> {
