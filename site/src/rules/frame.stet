@@ -13,7 +13,7 @@ import ./promises {
 import ./set_out { set_out }
 import ./timber { Timber }
 import ./uprights { lintel, studwork }
-import ./wall { Fixture, Wall }
+import ./wall { Fixture, Sheets, Wall }
 import ./warnings { is_left_out, warnings }
 
 pub data Frame {
@@ -163,4 +163,28 @@ pub proof fn is_framed_or_flagged(wall: Wall, lintels: [Lintel]) {
       frame.has_framed(fixture) or is_left_out(found, fixture.name)
     }
   }
+}
+
+// Whichever face he's sheeting, a builder who lays whole sheets from their start never finds an
+// edge with nothing to nail it to.
+pub proof fn is_ready_for_sheets(wall: Wall, lintels: [Lintel], sheets: Sheets, laid: Int) {
+  require wall.other_sheets == sheets
+    or (sheets.width == wall.sheet_width and sheets.start == wall.sheet_start)
+
+  spec edge = sheets.start + laid * sheets.width
+  claim if 0 < edge < wall.length and Frame(wall, lintels) returns frame {
+    every x in 0..wall.length {
+      if edge - 15 <= x < edge + 15 { frame.is_backed(wall, x) }
+    }
+  }
+
+  proof divides_multiple(laid, sheets.width)
+  prove if 0 < edge < wall.length { wall.is_sheet_join(edge) }
+}
+
+proof fn divides_multiple(count: Int, width: Int) {
+  require width > 0
+  claim count * width % width == 0
+
+  quotient_bound(count.abs() * width, width, count.abs())
 }

@@ -125,3 +125,18 @@ pub fn Wall.other_joins(self) -> List<Int> {
 
   @sheet_joins().filter(x => @faces_at(x) != :first)
 }
+
+// If the other face has no joins of its own, the frame is given just the first face's to back.
+pub proof fn adds_no_joins(wall: Wall) {
+  require every x in 0..wall.length {
+    if wall.is_other_join(x) { wall.is_first_join(x) }
+  }
+
+  spec one_face = Wall { ..wall, other_sheets: none }
+  claim wall.sheet_joins() == one_face.sheet_joins()
+
+  (both, first) = (wall.sheet_joins(), one_face.sheet_joins())
+  prove every x in both { first.has(x) }
+  prove every x in first { both.has(x) }
+  same_members_sorted(both, first, (a, b) => a < b)
+}
