@@ -178,13 +178,5 @@ pub proof fn is_ready_for_sheets(wall: Wall, lintels: [Lintel], sheets: Sheets, 
     }
   }
 
-  proof divides_multiple(laid, sheets.width)
   prove if 0 < edge < wall.length { wall.is_sheet_join(edge) }
-}
-
-proof fn divides_multiple(count: Int, width: Int) {
-  require width > 0
-  claim count * width % width == 0
-
-  quotient_bound(count.abs() * width, width, count.abs())
 }
