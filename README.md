@@ -27,8 +27,9 @@ These are proved, for every wall and table that the page accepts.
 
 - **Each door, window and adjoining wall is framed where you put it if it has room, and is flagged if it hasn't.** There are no other holes. Every warning is of a problem that the fixture it names really has.
 - **Studs are never further apart than the spacing,** centre to centre. That holds at every height: each line of studs is timber all the way up, except where it crosses a door's or a window's hole. A thin upright packer never stands in for a stud.
-- **Every vertical sheet edge has timber behind it,** for the wall's whole height, except in a hole. That's at least 15 mm on each side of a join, at the wall's ends and beside each framed opening, and 25 mm in the corners of each framed adjoining wall.
+- **Every vertical sheet edge has timber behind it,** for the wall's whole height, except in a hole. That's at least 15 mm on each side of either face's joins, at the wall's ends and beside each framed opening, and 25 mm in the corners of each framed adjoining wall.
 - **That timber is on both faces of the wall.** Every piece that has a size reaches both, apart from a lintel that's thinner than the wall, and its packing, which do so together. Such a lintel always has packing beside it for its whole length and depth, as thick as what it lacks and in the wall's grade, and a note on how to set the two. Nothing else has packing.
+- **Each face's joins are exactly those of its own width and start,** from left to right. The list for both faces has a shared join once, and each join is known as the first face's, the other's or shared. If the other face has no joins of its own, that list is the same as with it off. That the frame is then the same too is only tested.
 - **An opening that's wider than the table covers is flagged, and its lintel has no size.** Any other framed opening's lintel has the size of the shortest row that covers it, or the deeper of two that tie. One that's thicker than the wall is flagged.
 - **Every other piece has the size that you entered for its part,** apart from lintel packing, an upright packer, which is thinner than a stud, and a flat packer, which is as thick as its gap. The plates run the wall's whole length, in pieces no longer than "Longest plate", and nothing sticks out past an end.
 - **Every jack stud and sill stud is longer than the wall's studs are thick.** A gap of 1 up to that thickness, between a lintel and the top plate or a sill trimmer and the bottom plate, is filled by a flat packer as long as the lintel or the trimmer. There are no other flat packers.
@@ -43,19 +44,19 @@ These are proved, for every wall and table that the page accepts.
 
 This is where the proofs stop.
 
-- They're about the frame, the lists, the marks and the order as values. No claim says what the page draws from them.
+- They're about the frame, the joins, the lists, the marks and the order as values. No claim says what the page draws from them.
 - A lintel with no size is drawn in red, and fills all the room up to the top plate. It counts as timber too, so spacing, backing and noggings mean nothing above that opening until it has a size.
 - They say that there's timber where it's needed, and not that there's none where it shouldn't be.
-- The claims about lists, marks and the order are about calls that return. Their limits, such as 15 mm, are this README's, and nothing proves that those are enough.
+- The claims about joins, lists, marks and the order are about calls that return. Their limits, such as 15 mm, are this README's, and nothing proves that those are enough.
 
 These are only tested.
 
 - That no two timbers overlap, counting a lintel and its packing as side by side (so nothing is packed twice, and a flat packer's gap holds no uprights), none crosses a hole, each lintel rests on its row's number of jambs between full-height timbers, and each window has a sill trimmer. These are tried on generated, crowded walls of any height, sizes and lintel table, with their fixtures in any order.
-- On the same walls: where plates are joined and lapped, the 900 mm between an adjoining wall's blocks, the order of the marks, and that no fixture is framed twice.
+- On the same walls: where plates are joined and lapped, the 900 mm between an adjoining wall's blocks, the order of the marks, that no fixture is framed twice, and that another face with no joins of its own leaves the frame as it was.
 - By example: that bays are equal and noggings are even and staggered, what each piece is called, the reason that a warning gives, and rounding totals up to metres.
 - Which stick each piece goes on and in what order, the offcuts, the rip marks and the order's metres. These are compared with a slow model of the plan by hand, on generated walls and stock.
-- Adding, snapping and stretching fixtures, by mouse, finger and keys, and undo.
-- All that the page draws, saves and prints. Page tests open awkward and generated jobs, and read the drawing, the lists, the marks, the packing notes and the warnings back against their frames, and the order and the saw plan against the cutting lists. That a job outlasts a killed browser has been tried only by hand.
+- Adding, snapping and stretching fixtures, by mouse, finger and keys, and undo. Turning the other face on and off, and copying it.
+- All that the page draws, saves and prints. Page tests open awkward and generated jobs, and read the drawing, the lists, the marks, the packing notes and the warnings back against their frames, the drawn and listed joins against sheets that are laid one by one, and the order and the saw plan against the cutting lists. That a job outlasts a killed browser, and that the three kinds of join can be told apart in black and white, have been tried only by hand.
 
 A measurement's limits are checked as it's typed, or read from a file or the browser's storage.
 
