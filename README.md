@@ -23,13 +23,13 @@ If a hand-edited file lacks one of a wall's timber sizes, spacings or sheet size
 
 ## The rules that it keeps
 
-These are proved, for every wall and table that the page accepts.
+These are proved, for every wall and table that the page accepts. A fixture is a door, a window or an adjoining wall.
 
-- **Each door, window and adjoining wall is framed where you put it if it has room, and is flagged if it hasn't.** There are no other holes. Every warning is of a problem that the fixture it names really has.
-- **Studs are never further apart than the spacing,** centre to centre. That holds at every height: each line of studs is timber all the way up, except where it crosses a door's or a window's hole. A thin upright packer never stands in for a stud.
+- **Each fixture is framed where you put it if it has room, and is flagged if it hasn't.** There are no other holes, and nothing is flagged without cause. For a door or a window, the proof covers its hole and its lintel. Its jamb and king studs, and the reason that's given when it has no room, are only tested.
+- **Studs are never further apart than the spacing,** centre to centre. That holds at every height: each line of studs is timber all the way up, except where it crosses a door's or a window's hole. A thin upright packer doesn't count as a stud for this.
 - **Every vertical sheet edge has timber behind it,** for the wall's whole height, except in a hole. That's at least 15 mm on each side of either face's joins, at the wall's ends and beside each framed opening, and 25 mm in the corners of each framed adjoining wall.
-- **That timber is on both faces of the wall.** Every piece that has a size reaches both, apart from a lintel that's thinner than the wall, and its packing, which do so together. Such a lintel always has packing beside it for its whole length and depth, as thick as what it lacks and in the wall's grade, and a note on how to set the two. Nothing else has packing.
-- **Each face's joins are exactly those of its own width and start,** from left to right. The list for both faces has a shared join once, and each join is known as the first face's, the other's or shared. If the other face has no joins of its own, that list is the same as with it off. That the frame is then the same too is only tested.
+- **That timber is on both faces of the wall.** Every piece that has a size reaches both, except a lintel that's thinner than the wall. That one always has packing, in the wall's grade, to make up the difference over its whole length and depth, and a note on how to set the two. Nothing else has packing.
+- **Each face's joins are exactly those of its own width and start,** from left to right. Each is rightly classed as the first face's, the other's or shared, and a shared one counts once. If all of the other face's joins are shared, the wall has the same joins as with **Other face is different** off. That it then has the same frame is only tested.
 - **An opening that's wider than the table covers is flagged, and its lintel has no size.** Any other framed opening's lintel has the size of the shortest row that covers it, or the deeper of two that tie. One that's thicker than the wall is flagged.
 - **Every other piece has the size that you entered for its part,** apart from lintel packing, an upright packer, which is thinner than a stud, and a flat packer, which is as thick as its gap. The plates run the wall's whole length, in pieces no longer than "Longest plate", and nothing sticks out past an end.
 - **Every jack stud and sill stud is longer than the wall's studs are thick.** A gap of 1 up to that thickness, between a lintel and the top plate or a sill trimmer and the bottom plate, is filled by a flat packer as long as the lintel or the trimmer. There are no other flat packers.
@@ -39,20 +39,21 @@ These are proved, for every wall and table that the page accepts.
 - **Every piece in a ticked wall's cutting list is on exactly one stick of the right size, or is left out of the order,** with its own wall, item number and length. Nothing else is in either. A piece is left out only if it has no size, or is longer than every stock length for it.
 - **Every stick is a stock length for its size, and holds its pieces and saw cuts.** None is empty, and no shorter stock length would hold its pieces.
 - **The order buys exactly the saw plan's sticks.** Its count for each size and length, and the count on each row of the plan, is the number of such sticks.
-- **A fixture that's moved goes just where it's sent if that's inside the wall,** and one that's inside can't be moved out. Working out where a drag sends it is only tested.
+- **Dragging a whole fixture, or pressing an arrow key, never takes it out of the wall,** and it goes just where it's sent if that's inside. Working out where a drag sends it is only tested. You can still drag it into another fixture, or stretch it or type it past an end, and it's then flagged.
 - **Framing a wall and finding its warnings always finish,** and never panic.
 
 This is where the proofs stop.
 
-- They're about the frame, the joins, the lists, the marks and the order as values. No claim says what the page draws from them.
+- They cover what the page works out. Drawing, printing and saving it are only tested.
 - A lintel with no size is drawn in red, and fills all the room up to the top plate. It counts as timber too, so spacing, backing and noggings mean nothing above that opening until it has a size.
-- They say that there's timber where it's needed, and not that there's none where it shouldn't be.
-- The claims about joins, lists, marks and the order are about calls that return. Their limits, such as 15 mm, are this README's, and nothing proves that those are enough.
+- They say that there's timber where it's needed. That there's none where it shouldn't be, such as across a doorway, is only tested.
+- The lists, the marks and the order are proved right whenever the page produces them. That it always does is only tested.
+- Limits such as 15 mm are this page's own, and nothing proves that they're enough.
 
 These are only tested.
 
 - That no two timbers overlap, counting a lintel and its packing as side by side (so nothing is packed twice, and a flat packer's gap holds no uprights), none crosses a hole, each lintel rests on its row's number of jambs between full-height timbers, and each window has a sill trimmer. These are tried on generated, crowded walls of any height, sizes and lintel table, with their fixtures in any order.
-- On the same walls: where plates are joined and lapped, the 900 mm between an adjoining wall's blocks, the order of the marks, that no fixture is framed twice, and that another face with no joins of its own leaves the frame as it was.
+- On the same walls: where plates are joined and lapped, the 900 mm between an adjoining wall's blocks, the order of the marks, that no fixture is framed twice, and that a second face whose joins are all shared leaves the frame as it was.
 - By example: that bays are equal and noggings are even and staggered, what each piece is called, the reason that a warning gives, and rounding totals up to metres.
 - Which stick each piece goes on and in what order, the offcuts, the rip marks and the order's metres. These are compared with a slow model of the plan by hand, on generated walls and stock.
 - Adding, snapping and stretching fixtures, by mouse, finger and keys, and undo. Turning the other face on and off, and copying it.
