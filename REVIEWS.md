@@ -44,3 +44,34 @@ I tried each of these. They may be as you want them, but could hurt a builder.
 - **A saved job that can't be read is replaced at the next edit.** The page says that it couldn't be read, but offers no way to get its text back.
 - **Some printed pieces can't be traced to their wall.** When a cutting list runs onto a second page, as North's can, that page has no wall's name. Two walls may also share a name, and the saw plan then has "North 3" at both 2565 and 2630.
 - **Dragging a window straight down can move it sideways.** One that was typed at 785 went to 790.
+
+## 2027-01-09, a second review, at 5375641
+
+The code is as it was above, so that review's findings stand, and I don't repeat them. I drove the built page in Chromium, and looked at other print settings, unsteady and two-fingered touch, the keys inside fields, failing storage and large jobs. Touch was only emulated, and printing was to PDF.
+
+I read 320 more random walls (29,656 timbers) back for what the first review didn't list: each lintel's size, jambs and kings, sill trimmers, what holds each nogging and upright, the blocks behind adjoining walls, and what's behind each plate join. Those were right. So were printing in dark mode or with a toast showing, Ctrl+P with a half-typed size, a sorted cutting list, dragging while zoomed or off the drawing, a file with a byte order mark, and full or blocked storage, which the page reports. With 40 walls, the site sheets open in 2 seconds, and with 100 walls of 20000, in 11.
+
+### Bugs, worst first
+
+**1. Printed plate marks lose the studs at the right of each strip, with larger text or wider margins.**
+- Input: set the browser's font size to Large (20 px). Print the example's site sheets on A4.
+- Right: North's strips have every mark that the tab has, including the studs at 2767 and 5955. README.md says that each upright that's nailed to a plate has a mark on it.
+- Seen: both strips are cut off after about 2500, and neither stud has a mark. A builder who follows the sheet goes from 2380 to 3155, which is 775 where 600 is allowed. There's no warning, only a scroll bar printed under the strips. At the usual font size, a print scale of 125% loses the same two marks, and side margins of 20 mm lose 5955.
+
+**2. On a phone, tapping a window to select it can move it.**
+- Input: open the example on a touch screen 390 wide. Tap W1, with a finger that slips 2 pixels right and 2 down before it lifts.
+- Right: W1 is selected, and stays at 780, as it does for a click. The browser itself takes this as a tap, and still does with a slip of 10 pixels.
+- Seen: W1 goes to 820, the cutting list changes, and that's saved. It's only 2 pixels on the screen, and the field that shows it is out of sight, so it's easily missed. A slip of 10 pixels sends it to 960.
+
+**3. Pinching to zoom moves a window or a door, and doesn't zoom.**
+- Input: on the same screen, put two fingers on W1, and spread each by 30 pixels.
+- Right: the drawing zooms, as it does for the same pinch on the studs, and the wall is unchanged.
+- Seen: there's no zoom. W1 goes from 780 to 1320, and that's saved. With the first finger on the studs and the second on D1, D1 goes from 3840 to 4380. With those two the other way round, nothing happens at all.
+
+### For the owner to decide
+
+- **A double click on a lintel row's bin removes two rows.** On the example's first row, it takes the 900 and 1500 rows, and D1's lintel becomes 190 × 45. Nothing says that a row has gone, as it does for a wall.
+- **Ctrl+Z in a field changes the number, but not yet the wall.** Enter a stud spacing of 450, and press Ctrl+Z. The field says 600, while the wall stays at 450 until the field is left. Pressing Undo then puts 450 back.
+- **A long wall's sheet leaves out its smaller openings' heights.** With North 12000 long and W1 910 wide, neither W1 nor D1 has its height or its head on the drawing, so they have to be worked out from the studs' lengths.
+- **A grade in other capitals is another timber.** Make North's grade "mgp10", and the order lists 90 × 45 and 190 × 45 twice each, and takes 22 sticks in place of 21. A lintel row is also accepted with no grade.
+- **The advice for a plate that's too long can't always be followed.** Give 90 × 45 MGP10 the lengths 2400 and 2700, and the order says to lower "Longest plate", which refuses anything under 3000.
