@@ -91,3 +91,21 @@ test "a job of one wall has its order printed too, and says if that wall isn't t
 
   expect tab.texts(css(".site-sheet .covers")) == [covers, covers]
 }
+
+// A4 is 718 pixels wide between the usual margins. A test can't set the font size or the scale, but
+// 20 px text or a scale of 125% leaves the room that 574 would. Margins of 20 mm leave 642.
+test "larger text, a larger scale or wider margins cut no marks off the example's strips" {
+  tab = open_tab("/")
+  tab.click("Print site sheets")
+  tab.set_printing(true)
+  tab.resize(each(574, 642), 1000)
+  expect not tab.overflows_horizontally(css(".site-sheet .rolls"))
+
+  figures = [(2, "top"), (2, "bottom"), (4, "top"), (4, "bottom")].map(
+    ((sheet, plate)) => tab.texts(css(".site-sheet:nth-of-type({sheet}) .plate-{plate} .figure"))
+  )
+  expect figures.map(it => it.size) == [21, 20, 11, 10]
+  for north in figures[..2] { expect north.has("2767") and north.has("5955") }
+
+  for bathroom in figures[2..] { expect bathroom.last() == "2965" }
+}
