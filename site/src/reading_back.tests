@@ -1,7 +1,7 @@
 // No claim says what a view draws, so these open large and awkward jobs, and read each wall's
 // drawing, list, marks and warnings back against its frame.
 import json
-import test_tabs { BrowserTab, css, open_blank_tab }
+import test_tabs { BoundingBox, BrowserTab, css, open_blank_tab }
 import ./rules/cutting { cutting_list }
 import ./rules/frame { Frame }
 import ./rules/helpers { joins_by_hand }
@@ -237,6 +237,49 @@ test "the printout has each of many walls just as it's framed, and then all of t
 
   expect_listed(tab, ".site-sheet:nth-of-type(11)", every_timber)
   expect tab.count(css(".site-sheet .whole-job .alert")) == 7
+}
+
+// It allows for the browser's rounding.
+fn is_within(inner: BoundingBox, outer: BoundingBox) -> Bool {
+  outer.x - 1.0 <= inner.x
+    and inner.x + inner.width <= outer.x + outer.width + 1.0
+    and outer.y - 1.0 <= inner.y
+    and inner.y + inner.height <= outer.y + outer.height + 1.0
+}
+
+// The last of its strips is nearly solid with studs, and has five digits in each figure.
+fn solid_wall() -> Wall {
+  slits = List.filled_by(13, index => Fixture {
+    name: "W{index}",
+    left: 12_100 + 200 * index,
+    width: 50,
+    shape: :window(2100, 1200),
+  })
+
+  Wall { name: "Solid", length: 15_000, height: 2700, sizes: Sizes { stud: 30 }, fixtures: slits }
+}
+
+// The room that's left across the paper, in pixels, by any font size, scale and margins.
+type PaperWidth = Int where 200 <= it <= 1600
+
+test "however little room the paper has, every mark is on it" (width: PaperWidth) {
+  set_time_limit(5m)
+  lintels = [Lintel { span: 3000, depth: 190, thickness: 45, grade: "LVL", jambs: 2 }]
+  job = Job { name: "Marks", walls: [awkward_job().walls[0], solid_wall()], lintels }
+  tab = open_job(job)
+  tab.click("Print site sheets")
+  tab.set_printing(true)
+  tab.resize(width, 1000)
+  for index, wall in job.walls {
+    sheet = ".site-sheet:nth-of-type({2 * index + 2})"
+    expect_marked(tab, sheet, wall, Frame(wall, job.lintels))
+    expect not tab.overflows_horizontally(css("{sheet} :has(.mark):not(svg, svg *)"))
+    for at, strip in tab.bounding_boxes(css("{sheet} svg:has(.mark)")) {
+      expect 0.0 <= strip.x and strip.x + strip.width <= F64(width)
+      texts = tab.bounding_boxes(css("{sheet} svg:nth-of-type({at + 1}) .mark text"))
+      expect texts.filter(it => not is_within(it, strip)) == []
+    }
+  }
 }
 
 // Written out piece by piece, the saw plan and what's left out are the ticked walls' cutting lists.
