@@ -17,6 +17,8 @@ It's written in Stet, whose pages are experimental. It has been tried only in Ch
 4. In **Timber order**, tick the walls that you're buying for, and enter your yard's stock lengths, with commas or spaces between them.
 5. Settle any red warning, and press **Print site sheets**.
 
+Each strip of plate marks prints whole, and shrinks to fit whatever the font size, scale or margins. On a narrow screen it scrolls.
+
 Your browser keeps one job, and edits can be undone until the page is closed. **Job** saves it to a file, or opens another, and asks before it replaces your work.
 
 If a hand-edited file lacks one of a wall's timber sizes, spacings or sheet sizes, it gets the page's starting size, even if the job says that its sizes are confirmed. The same goes for the stock lengths, the saw cut and the ticks. There's no starting size for a wall's length or height, a fixture or a lintel row, so a file that lacks one of those is refused.

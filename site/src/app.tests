@@ -161,6 +161,13 @@ test "every list fits a phone" {
   }
 }
 
+test "on a phone, the strips scroll and don't shrink" {
+  tab = open_tab("/")
+  tab.resize(390, 800)
+  tab.click("Plate marks")
+  expect tab.overflows_horizontally(css(".rolls"))
+}
+
 test "nothing that's done at random breaks the page" {
   set_time_limit(120s)
   open_tab("/").run_random_steps(80)

@@ -259,25 +259,26 @@ fn solid_wall() -> Wall {
   Wall { name: "Solid", length: 15_000, height: 2700, sizes: Sizes { stud: 30 }, fixtures: slits }
 }
 
-// The room that's left across the paper, in pixels, by any font size, scale and margins.
-type PaperWidth = Int where 200 <= it <= 1600
-
-test "however little room the paper has, every mark is on it" (width: PaperWidth) {
-  set_time_limit(5m)
+test "however little room the paper has, every mark is on it" {
+  set_time_limit(3m)
   lintels = [Lintel { span: 3000, depth: 190, thickness: 45, grade: "LVL", jambs: 2 }]
   job = Job { name: "Marks", walls: [awkward_job().walls[0], solid_wall()], lintels }
   tab = open_job(job)
   tab.click("Print site sheets")
   tab.set_printing(true)
-  tab.resize(width, 1000)
   for index, wall in job.walls {
     sheet = ".site-sheet:nth-of-type({2 * index + 2})"
     expect_marked(tab, sheet, wall, Frame(wall, job.lintels))
-    expect not tab.overflows_horizontally(css("{sheet} :has(.mark):not(svg, svg *)"))
-    for at, strip in tab.bounding_boxes(css("{sheet} svg:has(.mark)")) {
-      expect 0.0 <= strip.x and strip.x + strip.width <= F64(width)
-      texts = tab.bounding_boxes(css("{sheet} svg:nth-of-type({at + 1}) .mark text"))
-      expect texts.filter(it => not is_within(it, strip)) == []
+
+    // A font size, a scale and margins change only how much room is left across the paper.
+    for width in 200..=1600 by 200 {
+      tab.resize(width, 1000)
+      expect not tab.overflows_horizontally(css("{sheet} :has(.mark):not(svg, svg *)"))
+      for at, strip in tab.bounding_boxes(css("{sheet} svg:has(.mark)")) {
+        expect 0.0 <= strip.x and strip.x + strip.width <= F64(width)
+        texts = tab.bounding_boxes(css("{sheet} svg:nth-of-type({at + 1}) .mark text"))
+        expect texts.filter(it => not is_within(it, strip)) == []
+      }
     }
   }
 }

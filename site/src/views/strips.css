@@ -1,6 +1,5 @@
 p { margin: 0.25rem 0; }
-.rolls { overflow-x: auto; }
-svg { display: block; width: 100%; min-width: 40rem; break-inside: avoid; font-size: 44px; }
+svg { display: block; width: 100%; break-inside: avoid; font-size: 44px; }
 rect, polyline { vector-effect: non-scaling-stroke; }
 polyline { fill: none; stroke: var(--ink); stroke-width: 1.25; }
 text { fill: var(--ink); dominant-baseline: central; }
@@ -16,3 +15,9 @@ rect { fill: var(--pine); stroke: var(--grain); stroke-width: 0.5; }
 
 .letters { display: flex; flex-wrap: wrap; gap: 0.1rem 1.1rem; margin-bottom: 0.5rem; }
 .joins, .note { color: var(--muted-foreground); }
+
+/* A narrow screen scrolls the strips, to keep them readable. Paper can't, so there they shrink. */
+@media screen {
+  .rolls { overflow-x: auto; }
+  svg { min-width: 40rem; }
+}

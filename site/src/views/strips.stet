@@ -88,8 +88,15 @@ view PlateMarks(plate: Plate, shown: [Mark], from: Int, to: Int) {
   live side = if plate == :top { -1 } else { 1 }
   live middle = @side * (plate_height / 2 + 4)
   live top = @middle - plate_height / 2
-  live label_places =
-    spread(shown.map(mark => mark.at), label_room, from + strip_length + label_room)
+
+  // On a plate that's nearly solid with studs, the figures shrink so that they all fit.
+  live room = if shown.size * label_room > strip_length {
+    strip_length / shown.size
+  } else {
+    label_room
+  }
+
+  live label_places = spread(shown.map(mark => mark.at), @room, from + strip_length + label_room)
 
   <g class="plate-{plate.name}">
     <text class="side" x={from - 30} y={@middle}>{plate.label}</text>
@@ -105,7 +112,15 @@ view PlateMarks(plate: Plate, shown: [Mark], from: Int, to: Int) {
           height={plate_height}
         />
         <polyline points="{mark.at},{@side * 4} {mark.at},{@side * 92} {x},{@side * 112}"/>
-        <text class="figure" transform="rotate(-90)" x={-@side * 120} y={x}>"{mark.at}"</text>
+        <text
+          class="figure"
+          font-size={@room * 8 / 9}
+          transform="rotate(-90)"
+          x={-@side * 120}
+          y={x}
+        >
+          "{mark.at}"
+        </text>
         <text class="letter" x={mark.at + mark.width / 2} y={@middle}>{mark.role.letter}</text>
       </g>
     }
