@@ -9,6 +9,18 @@ const untouched = "780 1510 1550 890 1270 6000 2700"
 // Places on the example's first wall, in millimetres along and up.
 const on_window = (1200.0, 1500.0)
 const on_right_dot = (2290.0, 1500.0)
+const on_door = (4200.0, 1500.0)
+
+// Each kind of thing that can be dragged while W1 is selected, with the fixture that it's part of.
+const grips: List<((F64, F64), Text)> = [
+  (on_window, "Window W1"),
+  ((780.0, 1500.0), "Window W1"),
+  (on_right_dot, "Window W1"),
+  ((1535.0, 2100.0), "Window W1"),
+  ((1535.0, 900.0), "Window W1"),
+  (on_door, "Door D1"),
+  ((3235.0, 1000.0), "Adjoining wall A2"),
+]
 
 // A finger that's down, and where it landed on the page, in pixels.
 data Finger { number: Int, x: F64, y: F64 }
@@ -59,4 +71,44 @@ test "a tap that slips only selects a window, and a longer slide drags it" {
   expect tab.value("From left end") == "1140"
   tab.click("Undo")
   expect is_untouched(tab)
+}
+
+// These go all the way round, 10 pixels from the middle.
+const ring: List<(F64, F64)> = [
+  (10.0, 0.0), (8.0, 6.0), (6.0, 8.0), (0.0, 10.0), (-6.0, 8.0), (-8.0, 6.0), (-10.0, 0.0),
+  (-8.0, -6.0), (-6.0, -8.0), (0.0, -10.0), (6.0, -8.0), (8.0, -6.0),
+]
+
+test "whatever a finger lands on, it only selects until it's been more than 10 pixels away" {
+  set_time_limit(3m)
+  tab = open_phone()
+  for (place, fixture) in grips {
+    touch(tab, on_window, 0.0, 0.0)
+    tapping = land(tab, place)
+    for (right, down) in ring { slide(tab, tapping, right, down) }
+
+    tab.finger_up()
+    wait(1s)
+    expect (place, is_untouched(tab)) == (place, true)
+    expect tab.name_of(css(".handle.selected")) == fixture
+
+    // Once it has been further than that, it's a drag even if it comes most of the way back.
+    touch(tab, on_window, 0.0, 0.0)
+    dragging = land(tab, place)
+    slide(tab, dragging, -7.5, 7.5)
+    slide(tab, dragging, -3.0, 3.0)
+    tab.finger_up()
+    wait(1s)
+    expect (place, tab.is_disabled("Undo")) == (place, false)
+    tab.click("Undo")
+  }
+}
+
+test "a mouse drags once it has gone 4 pixels" {
+  tab = open_phone()
+  tab.point_at(css("#board"), 1200.0, -1500.0)
+  tab.pointer_down()
+  tab.point_at(css("#board"), 1300.0, -1500.0)
+  tab.pointer_up()
+  expect tab.value("From left end") == "880"
 }
