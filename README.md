@@ -17,6 +17,8 @@ It's written in Stet, whose pages are experimental. It has been tried only in Ch
 4. In **Timber order**, tick the walls that you're buying for, and enter your yard's stock lengths, with commas or spaces between them.
 5. Settle any red warning, and press **Print site sheets**.
 
+On a touch screen, a finger that never gets more than 10 pixels from where it landed is a tap, and only selects. A pen is treated as a mouse.
+
 Each strip of plate marks prints whole, and shrinks to fit whatever the font size, scale or margins. On a narrow screen it scrolls.
 
 Your browser keeps one job, and edits can be undone until the page is closed. **Job** saves it to a file, or opens another, and asks before it replaces your work.

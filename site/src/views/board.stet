@@ -13,6 +13,10 @@ import ./elevation { Drawing, Paper }
 // A press that moves fewer pixels than this is a click, and only selects.
 const click_slack = 4.0
 
+// A finger is less steady, and is a tap until it's been more than 10 pixels from where it landed.
+// The hundredth allows for the browser's rounding.
+const tap_slack = 10.01
+
 // Where a drag began, in pixels, and how many millimetres a pixel was.
 data Press { grip: Grip, x: F64, y: F64, scale: F64 }
 
@@ -140,7 +144,8 @@ fn grab(index: Int, grip: Grip, event: PointerEvent) {
 fn follow(index: Int, event: PointerEvent) {
   if state.holder != event.id { return }
   (dx, dy) = (event.client_x - @press.x, @press.y - event.client_y)
-  if state.preview is none and dx.abs() + dy.abs() < click_slack { return }
+  is_near = if event.touch { dx.hypot(dy) <= tap_slack } else { dx.abs() + dy.abs() < click_slack }
+  if state.preview is none and is_near { return }
 
   saved = state.current_job
   state.show_preview(
