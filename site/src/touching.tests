@@ -10,6 +10,7 @@ const untouched = "780 1510 1550 890 1270 6000 2700"
 const on_window = (1200.0, 1500.0)
 const on_right_dot = (2290.0, 1500.0)
 const on_door = (4200.0, 1500.0)
+const on_studs = (2800.0, 1500.0)
 
 // Each kind of thing that can be dragged while W1 is selected, with the fixture that it's part of.
 const grips: List<((F64, F64), Text)> = [
@@ -111,4 +112,39 @@ test "a mouse drags once it has gone 4 pixels" {
   tab.point_at(css("#board"), 1300.0, -1500.0)
   tab.pointer_up()
   expect tab.value("From left end") == "880"
+}
+
+fn drawn_width(tab: BrowserTab) -> F64 { tab.bounding_box(css("#board")).width }
+
+// Moves two fingers straight apart by 30 pixels each, and gives how many times as far apart that
+// leaves them.
+fn spread(tab: BrowserTab, first: Finger, second: Finger) -> F64 {
+  (across, down) = (second.x - first.x, second.y - first.y)
+  apart = across.hypot(down)
+  slide(tab, first, -30.0 * across / apart, -30.0 * down / apart)
+  slide(tab, second, 30.0 * across / apart, 30.0 * down / apart)
+  (apart + 60.0) / apart
+}
+
+test "a pinch on a window or a door zooms, and moves neither" {
+  (first, second) = each((on_window, (1900.0, 1500.0)), (on_studs, on_door), (on_door, on_studs))
+  tab = open_phone()
+  before = drawn_width(tab)
+  _ = spread(tab, land(tab, first), land(tab, second, number: 2))
+  tab.finger_up()
+  tab.finger_up(finger: 2)
+  expect is_untouched(tab) and drawn_width(tab) > before * 1.2
+}
+
+test "a second finger abandons a drag, and the first can't take it up again" {
+  tab = open_phone()
+  first = land(tab, on_window)
+  slide(tab, first, 20.0, 0.0)
+  expect chain(tab).starts_with("1140 1510")
+  _ = land(tab, (5600.0, 1500.0), number: 2)
+  expect is_untouched(tab)
+  tab.finger_up(finger: 2)
+  slide(tab, first, 40.0, 0.0)
+  tab.finger_up()
+  expect is_untouched(tab)
 }
