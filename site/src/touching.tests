@@ -148,3 +148,82 @@ test "a second finger abandons a drag, and the first can't take it up again" {
   tab.finger_up()
   expect is_untouched(tab)
 }
+
+// The drawing grows just as the gap between the fingers did, and the job is as it was.
+fn expect_zoom_alone(tab: BrowserTab, first: Finger, second: Finger) {
+  before = drawn_width(tab)
+  wanted = spread(tab, first, second)
+  expect is_untouched(tab)
+  tab.finger_up(finger: first.number)
+  tab.finger_up(finger: second.number)
+  wait(1s)
+  expect is_untouched(tab) and (drawn_width(tab) / before - wanted).abs() < 0.02
+}
+
+test "two fingers zoom and change nothing, whatever each lands on" {
+  set_time_limit(3m)
+  places = [on_window, (1535.0, 2100.0), (3235.0, 600.0), (4200.0, 1800.0), (4200.0, 2500.0)]
+  first = places[each(0..5)]
+  tab = open_phone()
+  for second in places.filter(it => it != first) {
+    touch(tab, on_window, 0.0, 0.0)
+    expect_zoom_alone(tab, land(tab, first), land(tab, second, number: 2))
+    tab.press_in("Elevation", "0")
+    wait(1s)
+  }
+}
+
+test "a drag that turns into a pinch zooms from where the finger has got to" {
+  set_time_limit(2m)
+  tab = open_phone()
+  for (place, _) in grips {
+    touch(tab, on_window, 0.0, 0.0)
+    first = land(tab, place)
+    slide(tab, first, -15.0, 15.0)
+    expect_zoom_alone(
+      tab,
+      Finger { ..first, x: first.x - 15.0, y: first.y + 15.0 },
+      land(tab, (5600.0, 1500.0), number: 2),
+    )
+    tab.press_in("Elevation", "0")
+    wait(1s)
+  }
+}
+
+test "nothing moves until every finger has lifted, even if one has missed the drawing" {
+  set_time_limit(2m)
+  off_drawing = (3000.0, -2600.0)
+  (first, second) = each(
+    (on_window, on_door),
+    (on_studs, on_window),
+    (on_window, off_drawing),
+    (off_drawing, on_window),
+  )
+  lifted = each(0, 1)
+  tab = open_phone()
+  fingers = [land(tab, first), land(tab, second, number: 2)]
+  tab.finger_up(finger: fingers[lifted].number)
+  third = land(tab, (4500.0, 600.0), number: 3)
+  for finger in [fingers[1 - lifted], third] { slide(tab, finger, 20.0, 0.0) }
+
+  for finger in [fingers[1 - lifted], third] { tab.finger_up(finger: finger.number) }
+
+  expect is_untouched(tab)
+  wait(1s)
+  touch(tab, (3235.0, 1000.0), -20.0, 0.0)
+  expect not tab.is_disabled("Undo")
+}
+
+test "when the wall is zoomed, a finger's drag doesn't pan it, and two quick taps don't zoom it" {
+  tab = open_phone()
+  tab.click("Zoom in")
+  wait(1s)
+  before = tab.bounding_box(css("#board"))
+  for _ in 0..2 {
+    _ = land(tab, on_door)
+    tab.finger_up()
+  }
+
+  touch(tab, on_door, 20.0, 0.0)
+  expect not tab.is_disabled("Undo") and tab.bounding_box(css("#board")) == before
+}
