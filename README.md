@@ -17,7 +17,7 @@ It's written in Stet, whose pages are experimental. It has been tried only in Ch
 4. In **Timber order**, tick the walls that you're buying for, and enter your yard's stock lengths, with commas or spaces between them.
 5. Settle any red warning, and press **Print site sheets**.
 
-On a touch screen, a finger that never gets more than 10 pixels from where it landed is a tap, and only selects. A pen is treated as a mouse.
+On a touch screen, a finger that never gets more than 10 pixels from where it landed is a tap, and only selects. Two fingers on the drawing zoom it, wherever they land. A second finger anywhere on the page abandons a drag, as Escape does, and no finger moves anything until they've all lifted. A pen is treated as a mouse.
 
 Each strip of plate marks prints whole, and shrinks to fit whatever the font size, scale or margins. On a narrow screen it scrolls.
 
@@ -60,7 +60,7 @@ These are only tested.
 - On the same walls: where plates are joined and lapped, the 900 mm between an adjoining wall's blocks, the order of the marks, that no fixture is framed twice, and that a second face whose joins are all shared leaves the frame as it was.
 - By example: that bays are equal and noggings are even and staggered, what each piece is called, the reason that a warning gives, and rounding totals up to metres.
 - Which stick each piece goes on and in what order, the offcuts, the rip marks and the order's metres. These are compared with a slow model of the plan by hand, on generated walls and stock.
-- Adding, snapping and stretching fixtures, by mouse, finger and keys, and undo. Turning the other face on and off, and copying it.
+- Adding, snapping and stretching fixtures, by mouse, finger and keys, and undo. That a tap or a pinch moves nothing, with emulated fingers and not on a real phone. Turning the other face on and off, and copying it.
 - All that the page draws, saves and prints. Page tests open awkward and generated jobs, and read the drawing, the lists, the marks, the packing notes and the warnings back against their frames, the drawn and listed joins against sheets that are laid one by one, and the order and the saw plan against the cutting lists. That a job outlasts a killed browser, and that the three kinds of join can be told apart in black and white, have been tried only by hand.
 
 A measurement's limits are checked as it's typed, or read from a file or the browser's storage.

@@ -11,3 +11,4 @@ text { fill: var(--flag); font-weight: 700; text-anchor: middle; }
 
 .knob { fill: var(--chalk); stroke: var(--paper); stroke-width: 2; cursor: ew-resize; }
 .knob-head, .knob-sill { cursor: ns-resize; }
+.handle:not(.selected) .knob { display: none; }
