@@ -1,7 +1,6 @@
 // No claim says what a view draws, so these open large and awkward jobs, and read each wall's
 // drawing, list, marks and warnings back against its frame.
-import json
-import test_tabs { BoundingBox, BrowserTab, css, open_blank_tab }
+import test_tabs { BrowserTab, css }
 import ./rules/cutting { cutting_list }
 import ./rules/frame { Frame }
 import ./rules/helpers { joins_by_hand }
@@ -12,17 +11,9 @@ import ./rules/sketches { Sketch }
 import ./rules/timber { Role, Timber }
 import ./rules/wall { Fixture, Position, Sheets, Sizes, Wall }
 import ./rules/warnings { warnings }
-import ./steps { join_at, left_out, saw_plan, to_buy }
+import ./steps { is_within, join_at, left_out, open_job, saw_plan, to_buy }
 
 with test_tabs
-
-// A test can't fill `:unsent` before the page loads, so the job comes in as an earlier version's.
-fn open_job(job: Job) -> BrowserTab {
-  tab = open_blank_tab()
-  tab.store(:local, "job", json.encode(job))
-  tab.visit("/")
-  tab
-}
 
 // A tab reads any run of white space as one space, and that includes Unicode's.
 fn as_read(text: Str) -> Text {
@@ -237,14 +228,6 @@ test "the printout has each of many walls just as it's framed, and then all of t
 
   expect_listed(tab, ".site-sheet:nth-of-type(11)", every_timber)
   expect tab.count(css(".site-sheet .whole-job .alert")) == 7
-}
-
-// It allows for the browser's rounding.
-fn is_within(inner: BoundingBox, outer: BoundingBox) -> Bool {
-  outer.x - 1.0 <= inner.x
-    and inner.x + inner.width <= outer.x + outer.width + 1.0
-    and outer.y - 1.0 <= inner.y
-    and inner.y + inner.height <= outer.y + outer.height + 1.0
 }
 
 // The last of its strips is nearly solid with studs, and has five digits in each figure.

@@ -1,5 +1,23 @@
 // Steps and questions that the page's tests share.
-import test_tabs { BrowserTab, css }
+import json
+import test_tabs { BoundingBox, BrowserTab, css, open_blank_tab }
+import ./rules/job { Job }
+
+// A test can't fill `:unsent` before the page loads, so the job comes in as an earlier version's.
+pub fn open_job(job: Job) -> BrowserTab {
+  tab = open_blank_tab()
+  tab.store(:local, "job", json.encode(job))
+  tab.visit("/")
+  tab
+}
+
+// It allows for the browser's rounding.
+pub fn is_within(inner: BoundingBox, outer: BoundingBox) -> Bool {
+  outer.x - 1.0 <= inner.x
+    and inner.x + inner.width <= outer.x + outer.width + 1.0
+    and outer.y - 1.0 <= inner.y
+    and inner.y + inner.height <= outer.y + outer.height + 1.0
+}
 
 pub fn enter(tab: BrowserTab, field: Str, text: Str) {
   tab.type(field, text)
