@@ -1,6 +1,13 @@
 // Lintel sizes and item numbers, as they're laid out in the browser.
 import test_tabs { BoundingBox, BrowserTab, css, open_tab }
-import ./steps { enter, is_within, rows }
+import ./rules/cutting { cutting_list }
+import ./rules/frame { Frame }
+import ./rules/helpers { door, junction, wall_with, window }
+import ./rules/job { Job }
+import ./rules/lintels { Lintel }
+import ./rules/sketches { Sketch }
+import ./rules/wall { Fixture, Wall }
+import ./steps { enter, is_within, open_job, rows }
 
 with test_tabs
 
@@ -67,5 +74,67 @@ test "a long wall's lintel sizes are whole and its numbers can be read, on the p
     expect tab.texts(css("{drawing} .lintel-label")) == ["140 × 45 MGP10", "90 × 45 MGP10"]
     expect_sizes_whole(tab, drawing)
     expect unreadable(tab, drawing, item_count) == []
+  }
+}
+
+// The items that the note under a drawing says couldn't be shown.
+fn said_missing(tab: BrowserTab, within: Str) -> List<Int> {
+  note = tab.texts(css("{within} .unshown")).join("").replace(",", "").replace(".", "")
+  note.words().list().filter_map(word => word.to_int())
+}
+
+// On the page and on paper, each size is whole, and the numbers that can't be read are just those
+// that are listed under the drawing. It returns those.
+fn expect_legible(wall: Wall, lintels: [Lintel]) -> List<Int> {
+  item_count = cutting_list(Frame(wall, lintels).timbers).size
+  tab = open_job(Job { name: "Numbered", walls: [wall], lintels })
+  tab.click("Item numbers")
+  if wall.fixtures.first() is some(fixture) { tab.click("Select {fixture.name}") }
+  missing = said_missing(tab, ".bench")
+  expect_sizes_whole(tab, "#board")
+  expect unreadable(tab, "#board", item_count) == missing
+
+  tab.click("Print site sheets")
+  tab.set_printing(true)
+  expect_sizes_whole(tab, "{sheet} > svg")
+  expect unreadable(tab, "{sheet} > svg", item_count) == missing
+  expect said_missing(tab, sheet) == missing
+  missing
+}
+
+test "on any wall, nothing covers a size, and each number can be read or is said to be missing" (
+  sketch: Sketch,
+) {
+  set_time_limit(5m)
+  _ = expect_legible(sketch.wall(), sketch.lintels())
+}
+
+test "a size isn't covered by its neighbour's, or by a fixture that has no room" {
+  set_time_limit(2m)
+  lintels = [
+    Lintel { span: 600, depth: 190, thickness: 45, grade: "Hyspan LVL E13 H2-S", jambs: 1 },
+  ]
+  fixtures = [
+    window(90, 600),
+    window(825, 600, name: "W2"),
+    door(1560, 700),
+    Fixture { ..junction(2260), width: 50 },
+    window(2305, 600, name: "W3"),
+  ]
+
+  expect expect_legible(wall_with(fixtures, length: each(6000, 12_000)), lintels) == []
+}
+
+test "the zoom buttons cover no size and no number, however wide the window is" {
+  set_time_limit(2m)
+  lintels = [Lintel { span: 900, depth: 90, thickness: 45, grade: "LVL", jambs: 1 }]
+  high = Fixture { ..window(11_000, 900), shape: :window(2500, 600) }
+  tab = open_job(Job { name: "Corner", walls: [wall_with([high], length: 12_000)], lintels })
+  tab.click("Item numbers")
+  for width in [390, 640, 800, 960, 1280, 1920] {
+    tab.resize(width, 800)
+    buttons = tab.bounding_box(css(".zoomable-buttons"))
+    under = boxes(tab, "#board :is(.lintel-label, .tag text)").filter(it => collide(it, buttons))
+    expect (width, under) == (width, [])
   }
 }
