@@ -8,7 +8,7 @@ import ../rules/openings { misfit }
 import ../rules/placing { Grip, dragged, kind_of }
 import ../rules/wall { Fixture }
 import ../state
-import ./elevation { Drawing, Paper }
+import ./elevation { Drawing, Lettering, Paper }
 
 // A press that moves fewer pixels than this is a click, and only selects.
 const click_slack = 4.0
@@ -43,14 +43,7 @@ pub view Board(shows_sheets: Bool, shows_numbers: Bool, lit: Cut? = none) {
       }
       on.pointerdown={state.select(none)}
     >
-      <Drawing
-        wall={state.shown_wall}
-        frame={state.shown_frame}
-        lines={state.lines}
-        shows_sheets={shows_sheets}
-        shows_numbers={shows_numbers}
-        lit={lit}
-      />
+      <Drawing wall={state.shown_wall} frame={state.shown_frame} shows_sheets={shows_sheets} lit={lit}/>
       // Junctions go on top, so that one that has ended up in an opening can be dragged out again.
       for is_junction in [false, true] {
         for index, fixture in state.shown_wall.fixtures key index {
@@ -59,6 +52,7 @@ pub view Board(shows_sheets: Bool, shows_numbers: Bool, lit: Cut? = none) {
           }
         }
       }
+      <Lettering wall={state.shown_wall} frame={state.shown_frame} lines={state.lines} shows_numbers={shows_numbers}/>
     </svg>
   </Zoomable>
 }

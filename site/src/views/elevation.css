@@ -22,9 +22,11 @@ text { fill: var(--ink); text-anchor: middle; dominant-baseline: central; pointe
 .timber.unsized { fill: var(--flag-wash); stroke: var(--flag); stroke-width: 2; stroke-dasharray: 6 4; }
 .timber.lit { fill: var(--chalk); stroke: var(--chalk); stroke-width: 2; }
 
-/* The label's stroke keeps the packing's dashes clear of its letters. */
+/* The fixtures' handles are under the lettering, and are pressed through it. */
+.lettering { pointer-events: none; }
+/* The label's stroke keeps whatever is under it clear of its letters. */
 .lintel-label { fill: #fff; font-weight: 600; stroke: var(--beam); stroke-width: 0.5em; stroke-linejoin: round; paint-order: stroke; }
-.lintel-label.unsized { fill: var(--flag); stroke: none; }
+.lintel-label.unsized { fill: var(--flag); stroke: var(--flag-wash); }
 .hole { fill: none; }
 .glazed { fill: var(--glass); }
 .adjoining { fill: var(--corner); opacity: 0.35; }

@@ -2,6 +2,7 @@
 // at its negative.
 import ../rules/cutting { Cut, Line, cut_of }
 import ../rules/frame { Frame }
+import ../rules/labels { Label, hole_labels, junction_label, size_label }
 import ../rules/openings { Opening }
 import ../rules/timber { Timber }
 import ../rules/wall { Faces, Wall }
@@ -22,14 +23,7 @@ pub fn Paper.new(wall: Wall) -> Paper {
   }
 }
 
-pub view Drawing(
-  wall: Wall,
-  frame: Frame,
-  lines: [Line],
-  shows_sheets: Bool,
-  shows_numbers: Bool,
-  lit: Cut? = none,
-) {
+pub view Drawing(wall: Wall, frame: Frame, shows_sheets: Bool, lit: Cut? = none) {
   live em = Paper(wall).em
 
   <g class="drawing" font-size={@em}>
@@ -41,9 +35,7 @@ pub view Drawing(
         width={junction.width}
         height={wall.height + @em}
       />
-      <text class="name" x={junction.left + junction.width / 2} y={-wall.height - @em * 2}>
-        {junction.name}
-      </text>
+      <Words label={junction_label(wall, junction, @em)} is_name={true}/>
     }
     for i, opening in frame.openings key i { <Hole opening={opening} em={@em}/> }
     for i, timber in frame.timbers key i { <Piece timber={timber} is_lit={lit == cut_of(timber)}/> }
@@ -58,11 +50,19 @@ pub view Drawing(
         />
       }
     }
+    <Dimensions wall={wall} openings={frame.openings} em={@em}/>
+  </g>
+}
+
+// The lintels' sizes and the item numbers. These are drawn last, so that nothing covers them.
+pub view Lettering(wall: Wall, frame: Frame, lines: [Line], shows_numbers: Bool) {
+  live em = Paper(wall).em
+
+  <g class="lettering">
     for i, opening in frame.openings key i { <LintelLabel opening={opening} em={@em}/> }
     if shows_numbers {
       <Numbers wall={wall} timbers={frame.timbers} lines={lines} em={@em}/>
     }
-    <Dimensions wall={wall} openings={frame.openings} em={@em}/>
   </g>
 }
 
@@ -100,42 +100,35 @@ view Piece(timber: Timber, is_lit: Bool) {
 }
 
 view Hole(opening: Opening, em: Int) {
-  live width = opening.right - opening.left
-  live height = opening.head - opening.sill
-  live x = opening.left + @width / 2
-  live y = -opening.head + @height / 2
-  live has_room = @width > 7 * em and @height > 4 * em
-
   <rect
     class="hole"
     class.glazed={opening.is_window}
     x={opening.left}
     y={-opening.head}
-    width={@width}
-    height={@height}
+    width={opening.right - opening.left}
+    height={opening.head - opening.sill}
   />
-  <text class="name" x={@x} y={@y - if @has_room { em * 3 / 2 } else { 0 }}>
-    {opening.name}
-  </text>
-  if @has_room {
-    <text class="hole-size" x={@x} y={@y}>"{@height}h × {@width}w"</text>
-    <text class="hole-size" x={@x} y={@y + em * 3 / 2}>"head {opening.head}"</text>
-  }
+  for i, label in hole_labels(opening, em) key i { <Words label={label} is_name={i == 0}/> }
 }
 
+view Words(label: Label, is_name: Bool) {
+  <text class={if is_name { "name" } else { "hole-size" }} x={label.x} y={-label.y}>{label.text}</text>
+}
+
+// It's held to its width, so that it takes the same room in any typeface.
 view LintelLabel(opening: Opening, em: Int) {
-  live label = opening.lintel.map(it => "{it.depth} × {it.thickness} {it.grade}")
-    else "NO SIZE: ask your engineer"
-  live depth = opening.lintel_top - opening.head
+  live label = size_label(opening, em)
 
   <text
     class="lintel-label"
     class.unsized={opening.lintel is none}
-    font-size={min(min(em, @depth * 3 / 4), (opening.right - opening.left) / 10)}
-    x={(opening.left + opening.right) / 2}
-    y={-opening.head - @depth / 2}
+    font-size={@label.font}
+    textLength={@label.width}
+    lengthAdjust="spacingAndGlyphs"
+    x={@label.x}
+    y={-@label.y}
   >
-    {@label}
+    {@label.text}
   </text>
 }
 

@@ -9,7 +9,7 @@ import ../rules/wall { Wall }
 import ../state
 import ./checks { Packings, Warnings }
 import ./cutting_table { CuttingTable }
-import ./elevation { Drawing, JoinKey, Paper }
+import ./elevation { Drawing, JoinKey, Lettering, Paper }
 import ./saw_plan { SawPlan }
 import ./strips { Strips }
 import ./timber_order { Coverage, OrderTable }
@@ -51,7 +51,8 @@ view WallSheets(job: Job, wall: Wall) {
       role="img"
       aria-label="Frame of {wall.name}"
     >
-      <Drawing wall={wall} frame={@frame} lines={@lines} shows_sheets={true} shows_numbers={true}/>
+      <Drawing wall={wall} frame={@frame} shows_sheets={true}/>
+      <Lettering wall={wall} frame={@frame} lines={@lines} shows_numbers={true}/>
     </svg>
     <JoinKey wall={wall}/>
     <Packings frame={@frame}/>

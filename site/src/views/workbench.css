@@ -3,7 +3,10 @@
 .bench :global(.zoomable-buttons) { inset: 0.35rem 0.5rem auto auto; }
 .tools { --gap: 0.5rem 0.75rem; padding: 0.6rem 0.9rem; background: var(--card); border-bottom: 1px solid var(--border); }
 
-/* On a phone, the zoom buttons would cover the wall, so they get a band of their own. */
+/* The zoom buttons get a band of their own. The top 2.5% of a drawing has no sizes or numbers in it,
+   so that counts towards the band. */
+.bench :global(#board) { margin-top: max(0px, 2.75rem - 2.5%); }
+
 @media (width < 40rem) {
   .bench :global(#board) { margin-block: 2.75rem 1rem; }
   .tools { --gap: 0.5rem; padding-inline: 0.5rem; }
