@@ -44,6 +44,7 @@ These are proved, for every wall and table that the page accepts. A fixture is a
 - **Every stick is a stock length for its size, and holds its pieces and saw cuts.** None is empty, and no shorter stock length would hold its pieces.
 - **The order buys exactly the saw plan's sticks.** Its count for each size and length, and the count on each row of the plan, is the number of such sticks.
 - **Dragging a whole fixture, or pressing an arrow key, never takes it out of the wall,** and it goes just where it's sent if that's inside. Working out where a drag sends it is only tested. You can still drag it into another fixture, or stretch it or type it past an end, and it's then flagged.
+- **No item number is placed on a lintel's size or on another number,** and an item is listed as not shown just when it has no number on the drawing. Each size is given a place within its own lintel's length. That the letters stay in those places, that nothing else is drawn over them, that a number marks the right timber, and that an ordinary wall has room for every number, are only tested.
 - **Framing a wall and finding its warnings always finish,** and never panic.
 
 This is where the proofs stop.
@@ -61,7 +62,7 @@ These are only tested.
 - By example: that bays are equal and noggings are even and staggered, what each piece is called, the reason that a warning gives, and rounding totals up to metres.
 - Which stick each piece goes on and in what order, the offcuts, the rip marks and the order's metres. These are compared with a slow model of the plan by hand, on generated walls and stock.
 - Adding, snapping and stretching fixtures, by mouse, finger and keys, and undo. That a tap or a pinch moves nothing, with emulated fingers and not on a real phone. Turning the other face on and off, and copying it.
-- All that the page draws, saves and prints. Page tests open awkward and generated jobs, and read the drawing, the lists, the marks, the packing notes and the warnings back against their frames, the drawn and listed joins against sheets that are laid one by one, and the order and the saw plan against the cutting lists. That a job outlasts a killed browser, and that the three kinds of join can be told apart in black and white, have been tried only by hand.
+- All that the page draws, saves and prints. Page tests open awkward and generated jobs, and read the drawing, the lists, the marks, the packing notes and the warnings back against their frames, the drawn and listed joins against sheets that are laid one by one, and the order and the saw plan against the cutting lists. Others measure that printed marks are on the paper, at many widths, and that nothing is drawn over a size or a number. Printing with a real font size, scale and margins, that a job outlasts a killed browser, and that the three kinds of join can be told apart in black and white, have been tried only by hand.
 
 A measurement's limits are checked as it's typed, or read from a file or the browser's storage.
 
@@ -90,6 +91,12 @@ The brief leaves these open, so check them against your engineer's details.
 - While it's on, the drawing has a key, and shows the first face's joins dashed, the other face's dotted and shared ones solid. On the page, "Sheet joins" hides them all, and their key. The figure under the drawing counts a shared join once.
 - Under the plate marks, a line gives the joins from left to right. While it's on, each face has a line.
 
+## Sizes and numbers on the drawing
+
+- Nothing covers a lintel's size, on paper or on the page, where it's drawn over a selected opening's dots. A size that's too long for its lintel is written smaller.
+- Each timber has its item number on it. If a size, other words or another number is in the way, the number slides along its timber, or else stands aside on a line to it. Those of lintel packing and flat packers always stand aside.
+- **A wall can be too crowded for its numbers.** A number's disc is a sixtieth of the wall's length across, or more on a short, tall wall, and is moved aside by at most four discs each way. One that finds no room is left off. Every item gets one number before any gets a second, and a note under the drawing lists the items that got none. That takes something like twelve different windows within 5 m of a 20 m wall.
+
 ## How it orders timber
 
 - The order covers the ticked walls. Every wall starts ticked, even a copy of one that isn't.
@@ -103,7 +110,7 @@ The brief leaves these open, so check them against your engineer's details.
 
 ## The code
 
-- `site/src/rules/` has the framing and its claims, with no vars or views. Begin at `frame.stet`. Its claims are written in the terms of `promises.stet`, which repeats some of the code's sums on purpose, so don't merge the two. The timber order and its claims begin at `order.stet`.
+- `site/src/rules/` has the framing and its claims, with no vars or views. Begin at `frame.stet`. Its claims are written in the terms of `promises.stet`, which repeats some of the code's sums on purpose, so don't merge the two. The timber order and its claims begin at `order.stet`, and `tags.stet` places the item numbers.
 - `site/src/state.stet` has the saved job and its history, and `editing.stet` the changes to it.
 - `site/src/views/` draws it.
 

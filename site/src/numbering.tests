@@ -2,7 +2,7 @@
 import test_tabs { BoundingBox, BrowserTab, css, open_tab }
 import ./rules/cutting { cutting_list }
 import ./rules/frame { Frame }
-import ./rules/helpers { door, junction, wall_with, window }
+import ./rules/helpers { crowded_wall, door, junction, two_lintels, wall_with, window }
 import ./rules/job { Job }
 import ./rules/lintels { Lintel }
 import ./rules/sketches { Sketch }
@@ -123,6 +123,23 @@ test "a size isn't covered by its neighbour's, or by a fixture that has no room"
   ]
 
   expect expect_legible(wall_with(fixtures, length: each(6000, 12_000)), lintels) == []
+}
+
+test "a wall that's too crowded says which numbers it couldn't show" {
+  set_time_limit(2m)
+  expect expect_legible(crowded_wall(), two_lintels).size > 0
+}
+
+test "a dot can be pressed through the size that's over it" {
+  tab = open_tab("/")
+  enter(tab, "Length", "12000")
+  tab.click("Item numbers")
+  tab.click("Select W1")
+  tab.point_at(css("#board"), 1535.0, -2170.0)
+  tab.pointer_down()
+  tab.point_at(css("#board"), 1535.0, -1970.0)
+  tab.pointer_up()
+  expect tab.value("Head height") == "1900" and tab.value("Opening height") == "1000"
 }
 
 test "the zoom buttons cover no size and no number, however wide the window is" {

@@ -23,6 +23,18 @@ pub fn junction(left: Position) -> Fixture {
   Fixture { name: "A1", left, width: 90, shape: :junction }
 }
 
+// Twelve small windows, all different, that are side by side at one end of the longest wall.
+pub fn crowded_wall() -> Wall {
+  windows = List.filled_by(12, index => Fixture {
+    name: "W{index + 1}",
+    left: 100 + 400 * index,
+    width: 100 + 10 * index,
+    shape: :window(2000 + 10 * index, 600 + 50 * index),
+  })
+
+  wall_with(windows, length: 20_000)
+}
+
 // Lays one face's sheets as a builder would, outwards from their start, and gives the edges that
 // are inside the wall from left to right.
 fn laid(length: Int, width: Int, start: Int) -> List<Int> {

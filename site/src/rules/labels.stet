@@ -5,6 +5,14 @@ import ./wall { Fixture, Wall }
 
 pub data Area { left: Int, right: Int, bottom: Int, top: Int }
 
+pub fn Area.is_clear_of(self, other: Area) -> Bool {
+  @right < other.left or other.right < @left or @top < other.bottom or other.top < @bottom
+}
+
+pub fn Area.holds(self, other: Area) -> Bool {
+  @left <= other.left and other.right <= @right and @bottom <= other.bottom and other.top <= @top
+}
+
 // A line of text, with its middle at `x` and `y`.
 pub data Label { text: Text, x: Int, y: Int, font: Int, width: Int }
 

@@ -6,9 +6,10 @@ import ../editing
 import ../rules/cutting { Cut }
 import ../rules/openings { misfit }
 import ../rules/placing { Grip, dragged, kind_of }
+import ../rules/tags { Numbering }
 import ../rules/wall { Fixture }
 import ../state
-import ./elevation { Drawing, Lettering, Paper }
+import ./elevation { Drawing, Lettering, Paper, Unshown }
 
 // A press that moves fewer pixels than this is a click, and only selects.
 const click_slack = 4.0
@@ -31,6 +32,12 @@ var lone_finger: Finger? = none
 live paper = Paper(state.shown_wall)
 
 pub view Board(shows_sheets: Bool, shows_numbers: Bool, lit: Cut? = none) {
+  live numbering = if shows_numbers {
+    Numbering(state.shown_wall, state.shown_frame, state.lines, @paper.em)
+  } else {
+    Numbering { tags: [], unshown: [] }
+  }
+
   <Zoomable label="Elevation" key={state.wall_index} on.touchmove={keep_pinch(event.handle)}>
     <svg
       id="board"
@@ -43,7 +50,12 @@ pub view Board(shows_sheets: Bool, shows_numbers: Bool, lit: Cut? = none) {
       }
       on.pointerdown={state.select(none)}
     >
-      <Drawing wall={state.shown_wall} frame={state.shown_frame} shows_sheets={shows_sheets} lit={lit}/>
+      <Drawing
+        wall={state.shown_wall}
+        frame={state.shown_frame}
+        shows_sheets={shows_sheets}
+        lit={lit}
+      />
       // Junctions go on top, so that one that has ended up in an opening can be dragged out again.
       for is_junction in [false, true] {
         for index, fixture in state.shown_wall.fixtures key index {
@@ -52,9 +64,10 @@ pub view Board(shows_sheets: Bool, shows_numbers: Bool, lit: Cut? = none) {
           }
         }
       }
-      <Lettering wall={state.shown_wall} frame={state.shown_frame} lines={state.lines} shows_numbers={shows_numbers}/>
+      <Lettering openings={state.shown_frame.openings} tags={@numbering.tags} em={@paper.em}/>
     </svg>
   </Zoomable>
+  <Unshown numbers={@numbering.unshown}/>
 }
 
 // A mouse's press commits the field that's being typed in, but a finger's doesn't. That has to

@@ -40,5 +40,6 @@ text { fill: var(--ink); text-anchor: middle; dominant-baseline: central; pointe
 .join-key span { display: flex; align-items: center; gap: 0.5em; }
 .dimension line { stroke: var(--ink); opacity: 0.55; }
 .tag circle { fill: #fff; stroke: var(--grain); stroke-width: 0.75; }
-.tag line { stroke: var(--ink); }
+.leader { stroke: var(--ink); }
 .tag text { fill: #222; font-weight: 600; }
+.unshown { margin: 0; padding: 0.3rem 1.1rem; font-size: 0.85em; font-weight: 600; }

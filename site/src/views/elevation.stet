@@ -1,9 +1,10 @@
 // The drawing of a wall. Its units are millimetres, and since SVG's y runs down, a height is drawn
 // at its negative.
-import ../rules/cutting { Cut, Line, cut_of }
+import ../rules/cutting { Cut, cut_of }
 import ../rules/frame { Frame }
 import ../rules/labels { Label, hole_labels, junction_label, size_label }
 import ../rules/openings { Opening }
+import ../rules/tags { Tag }
 import ../rules/timber { Timber }
 import ../rules/wall { Faces, Wall }
 
@@ -55,15 +56,24 @@ pub view Drawing(wall: Wall, frame: Frame, shows_sheets: Bool, lit: Cut? = none)
 }
 
 // The lintels' sizes and the item numbers. These are drawn last, so that nothing covers them.
-pub view Lettering(wall: Wall, frame: Frame, lines: [Line], shows_numbers: Bool) {
-  live em = Paper(wall).em
-
+pub view Lettering(openings: [Opening], tags: [Tag], em: Int) {
   <g class="lettering">
-    for i, opening in frame.openings key i { <LintelLabel opening={opening} em={@em}/> }
-    if shows_numbers {
-      <Numbers wall={wall} timbers={frame.timbers} lines={lines} em={@em}/>
+    for i, tag in tags key i {
+      if tag.at != tag.target {
+        <line class="leader" x1={tag.target.x} y1={-tag.target.y} x2={tag.at.x} y2={-tag.at.y}/>
+      }
     }
+    for i, opening in openings key i { <LintelLabel opening={opening} em={em}/> }
+    for i, tag in tags key i { <Disc tag={tag} em={em}/> }
   </g>
+}
+
+pub view Unshown(numbers: [Int]) {
+  if not numbers.is_empty() {
+    <p class="unshown">
+      "This wall is too crowded to show every item number. Not shown: {numbers.map(it => "{it}").join(", ")}."
+    </p>
+  }
 }
 
 // A wall with one sheet layout has one kind of join, and needs no key.
@@ -112,7 +122,9 @@ view Hole(opening: Opening, em: Int) {
 }
 
 view Words(label: Label, is_name: Bool) {
-  <text class={if is_name { "name" } else { "hole-size" }} x={label.x} y={-label.y}>{label.text}</text>
+  <text class={if is_name { "name" } else { "hole-size" }} x={label.x} y={-label.y}>
+    {label.text}
+  </text>
 }
 
 // It's held to its width, so that it takes the same room in any typeface.
@@ -132,44 +144,12 @@ view LintelLabel(opening: Opening, em: Int) {
   </text>
 }
 
-// Tags each timber with its line in the cutting list.
-view Numbers(wall: Wall, timbers: [Timber], lines: [Line], em: Int) {
-  for i, timber in timbers key i {
-    index = lines.find_where(line => line.cut == cut_of(timber)) else continue
-    (x, y) = tag_place(timber)
-    tag_y = tag_aside(wall, timber, em) else y
-    <g class="tag" font-size={em * 3 / 4}>
-      if tag_y != y { <line x1={x} x2={x} y1={-y} y2={-tag_y}/> }
-      <circle cx={x} cy={-tag_y} r={em * 3 / 5}/>
-      <text x={x} y={-tag_y}>"{index + 1}"</text>
-    </g>
-  }
-}
-
-// The height of a tag that stands aside, on a line to its timber. On the timber itself, it could
-// hide a lintel's size or a plate's tag.
-fn tag_aside(wall: Wall, timber: Timber, em: Int) -> Int? {
-  match timber.role {
-    :lintel_packing => timber.bottom - em
-    :flat_packer if timber.top == wall.stud_top() => wall.height + em * 5 / 4
-    :flat_packer => timber.top + wall.sizes.stud + em
-    else => none
-  }
-}
-
-// Tags go at different places along their timbers, so that those on neighbours don't collide.
-fn tag_place(timber: Timber) -> (Int, Int) {
-  (width, height) = (timber.right - timber.left, timber.top - timber.bottom)
-  (x, y) = (timber.left + width / 2, timber.bottom + height / 2)
-  match timber.role {
-    :lintel | :sill => (timber.left + width / 10, y)
-    :lintel_packing => (timber.left + width * 3 / 4, timber.bottom + height / 8)
-    :flat_packer => (timber.left + width / 4, y)
-    :top_plate => (timber.left + width * (6 + timber.bottom / height % 2) / 14, y)
-    :jack => (x, timber.bottom + height * (1 + timber.left / width % 2) / 3)
-    _ if timber.role.is_upright => (x, timber.bottom + height * (14 + timber.left / width % 3) / 19)
-    else => (x, y)
-  }
+// A number of three digits is written smaller, to stay inside its disc.
+view Disc(tag: Tag, em: Int) {
+  <g class="tag" font-size={if tag.number < 100 { em * 3 / 4 } else { em / 2 }}>
+    <circle cx={tag.at.x} cy={-tag.at.y} r={tag.radius}/>
+    <text x={tag.at.x} y={-tag.at.y}>"{tag.number}"</text>
+  </g>
 }
 
 view Dimensions(wall: Wall, openings: [Opening], em: Int) {

@@ -5,11 +5,12 @@ import ../rules/cutting { cutting_list }
 import ../rules/frame { Frame }
 import ../rules/job { Job }
 import ../rules/order { Order }
+import ../rules/tags { Numbering }
 import ../rules/wall { Wall }
 import ../state
 import ./checks { Packings, Warnings }
 import ./cutting_table { CuttingTable }
-import ./elevation { Drawing, JoinKey, Lettering, Paper }
+import ./elevation { Drawing, JoinKey, Lettering, Paper, Unshown }
 import ./saw_plan { SawPlan }
 import ./strips { Strips }
 import ./timber_order { Coverage, OrderTable }
@@ -43,6 +44,7 @@ view WallSheets(job: Job, wall: Wall) {
   live frame = Frame(wall, job.lintels)
   live lines = cutting_list(@frame.timbers)
   live paper = Paper(wall)
+  live numbering = Numbering(wall, @frame, @lines, @paper.em)
 
   <SiteSheet job={job} title="{wall.name}: cutting list">
     <Warnings wall={wall} lintels={job.lintels}/>
@@ -52,8 +54,9 @@ view WallSheets(job: Job, wall: Wall) {
       aria-label="Frame of {wall.name}"
     >
       <Drawing wall={wall} frame={@frame} shows_sheets={true}/>
-      <Lettering wall={wall} frame={@frame} lines={@lines} shows_numbers={true}/>
+      <Lettering openings={@frame.openings} tags={@numbering.tags} em={@paper.em}/>
     </svg>
+    <Unshown numbers={@numbering.unshown}/>
     <JoinKey wall={wall}/>
     <Packings frame={@frame}/>
     <CuttingTable lines={@lines} label="Timbers for {wall.name}"/>
