@@ -107,3 +107,25 @@ test "the notes say where plates are joined, met and cut out" {
     "Once the wall is standing, cut the bottom plate out of D1, from 3840 to 4730.",
   ]
 }
+
+test "a bottom plate is joined at least 300 from a doorway, and the top plates as they were" {
+  tab = open_tab("/")
+  tab.click("Add wall")
+  enter(tab, "Length", "9000")
+  tab.click("Add door")
+  for (door_left, bottom, top) in [
+    (5500, 5116, 5477), (5080, 4200, 5992), (4810, 6000, 6000), (4811, 4171, 6000),
+  ] {
+    enter(tab, "From left end", "{door_left}")
+    tab.click("Plate marks")
+    notes = tab.texts(css(".note"))
+    expect notes[..2] == ["Join the bottom plate at {bottom}.", "Join the top plate at {top}."]
+    if door_left == 5500 { expect notes[2] == "Join the upper top plate at 4200." }
+
+    tab.click("Cutting list")
+    expect rows(tab)[..2] == [
+      "1|Bottom plate|90 × 45 MGP10|{max(bottom, 9000 - bottom)}|1",
+      "2|Bottom plate|90 × 45 MGP10|{min(bottom, 9000 - bottom)}|1",
+    ]
+  }
+}
