@@ -1,11 +1,11 @@
 // Frames crowded walls, and inspects the finished timbers as a builder would, without looking at
 // how they were laid out.
 import ./frame { Frame }
-import ./helpers { joins_by_hand }
+import ./helpers { door, joins_by_hand, two_lintels, wall_with, window }
 import ./lintels { Lintel }
 import ./sketches { Clearance, Sketch }
 import ./timber { Timber }
-import ./wall { Position, Sheets, Wall }
+import ./wall { Position, Sheets, Sizes, Wall }
 
 // The heights that the studs run between, worked out here and not by Wall.
 fn between_plates(wall: Wall) -> (Int, Int) {
@@ -171,5 +171,39 @@ test "plates are joined on studs, and lapped and clear of openings if they can b
     clear = lapped.filter(x => not frame.openings.any(hole => hole.left <= x < hole.right))
     expect lapped.is_empty() or lapped.has(piece.right)
     expect clear.is_empty() or clear.has(piece.right)
+  }
+}
+
+// A sketch seldom has a door near a join, so this is a long wall that has openings all along it.
+type Stretch = Int where 250 <= it <= 2400
+type ShortPlate = Int where 3000 <= it <= 6000
+data Bay { gap: Stretch, width: Stretch, is_door: Bool }
+
+test "each join is on the furthest stud that's best, and the bottom plate's keep away from doors" (
+  bays: [Bay; 12],
+  sizes: Sizes,
+  longest_plate: ShortPlate,
+) {
+  var wall = Wall { ..wall_with([], length: 20_000), sizes: Sizes { ..sizes, longest_plate } }
+  for bay in bays {
+    left = Position.of((wall.fixtures.last()?.right() else 0) + bay.gap) else break
+    wall.fixtures.push(if bay.is_door { door(left, bay.width) } else { window(left, bay.width) })
+  }
+
+  frame = Frame(wall, two_lintels)
+  studs = frame.row.posts.filter(post => post.right - post.left == wall.sizes.stud)
+  middles = studs.map(post => (post.left + post.right) / 2)
+  doors = frame.openings.filter(hole => not hole.is_window)
+  plates = frame.timbers.filter(
+    it => it.role == :bottom_plate
+      or (it.role == :top_plate and it.bottom == between_plates(wall).1)
+  )
+  for piece in plates.filter(it => it.right < wall.length) {
+    furthest = min(piece.left + wall.sizes.longest_plate, wall.length - 1200)
+    var choices = middles.filter(x => piece.left + 600 < x <= furthest)
+    away = choices.filter(x => doors.all(it => it.left - x >= 300 or x - it.right >= 300))
+    if piece.role == :bottom_plate and not away.is_empty() { choices = away }
+    clear = choices.filter(x => not frame.openings.any(hole => hole.left <= x < hole.right))
+    expect piece.right == (clear.max() else choices.max() else panic("a stud is always in reach"))
   }
 }

@@ -8,7 +8,7 @@ import ./posts { Row, has_no_wide_gap }
 import ./promises {
   are_gaps_packed, has_entered_size, has_room, is_between_ends, is_bridged, is_full_depth,
   is_hole_of, is_lintel_of, is_packing_of, is_plate_level, is_timber_or_hole, is_too_short,
-  needs_backing,
+  leaves_a_scrap, needs_backing,
 }
 import ./set_out { set_out }
 import ./timber { Timber }
@@ -58,6 +58,11 @@ pub fn Frame.new(wall: Wall, lintels: [Lintel]) -> Frame {
         any timber in result.timbers { timber.covers(x, y) }
       }
     }
+  }
+
+  // The bottom plate's joins are at least 300 from every doorway, where the studs allow.
+  claim every timber in result.timbers {
+    not leaves_a_scrap(wall, result.row.posts, result.openings, timber)
   }
 
   // Every vertical sheet edge has timber behind it.

@@ -1,7 +1,7 @@
 // The top and bottom plates, which are joined on a stud if the wall is longer than the timber.
 import ./openings { Opening }
 import ./posts { Row, has_next_stud }
-import ./promises { has_entered_size, is_between_ends, is_plate_level }
+import ./promises { has_entered_size, is_between_ends, is_plate_level, leaves_a_scrap }
 import ./timber { Role, Timber }
 import ./uprights { wall_section }
 import ./wall { Wall }
@@ -25,6 +25,8 @@ pub fn plates(wall: Wall, row: Row, openings: [Opening]) -> List<Timber> {
       }
     }
   }
+
+  claim every timber in result { not leaves_a_scrap(wall, row.posts, openings, timber) }
 
   studs = row.posts.filter(post => post.width() == row.stud)
   centres = studs.map(post => post.left + row.stud / 2)

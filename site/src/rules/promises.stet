@@ -3,6 +3,7 @@
 // They share only `lintel_for`, whose own claims say which row it gives.
 import ./lintels { Lintel, lintel_for }
 import ./openings { Opening }
+import ./posts { Post }
 import ./timber { Role, Section, Timber }
 import ./wall { Fixture, Wall }
 
@@ -100,6 +101,27 @@ pub spec fn is_timber_or_hole(timbers: [Timber], openings: [Opening], x: Int, y:
 
 pub spec fn is_plate_level(wall: Wall, y: Int) -> Bool {
   0 <= y < wall.sizes.plate or under_top_plates(wall) <= y < wall.height
+}
+
+pub spec fn is_near_doorway(openings: [Opening], x: Int) -> Bool {
+  any opening in openings {
+    not opening.is_window and opening.left - 300 < x < opening.right + 300
+  }
+}
+
+// Whether a piece of bottom plate stops within 300 of a doorway, though it could have been joined on
+// a stud that's clear of them all.
+pub spec fn leaves_a_scrap(wall: Wall, posts: [Post], openings: [Opening], timber: Timber) -> Bool {
+  timber.role == :bottom_plate
+    and timber.right < wall.length
+    and is_near_doorway(openings, timber.right)
+    and (any post in posts {
+      middle = post.left + wall.sizes.stud / 2
+      post.right - post.left == wall.sizes.stud
+        and 600 < middle - timber.left <= wall.sizes.longest_plate
+        and wall.length - middle >= 1200
+        and not is_near_doorway(openings, middle)
+    })
 }
 
 pub spec fn stands_up(role: Role) -> Bool {
