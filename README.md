@@ -36,6 +36,7 @@ These are proved, for every wall and table that the page accepts. A fixture is a
 - **Each face's joins are exactly those of its own width and start,** from left to right. Each is rightly classed as the first face's, the other's or shared, and a shared one counts once. If all of the other face's joins are shared, the wall has the same joins as with **Other face is different** off. That it then has the same frame is only tested.
 - **An opening that's wider than the table covers is flagged, and its lintel has no size.** Any other framed opening's lintel has the size of the shortest row that covers it, or the deeper of two that tie. One that's thicker than the wall is flagged.
 - **Every other piece has the size that you entered for its part,** apart from lintel packing, an upright packer, which is thinner than a stud, and a flat packer, which is as thick as its gap. The plates run the wall's whole length, in pieces no longer than "Longest plate", and nothing sticks out past an end.
+- **Each join in a bottom plate is at least 300 from every framed doorway,** unless none of the studs that it could go on is. Those are given under "How it frames a wall", and depend on where the last join went.
 - **Every jack stud and sill stud is longer than the wall's studs are thick.** A gap of 1 up to that thickness, between a lintel and the top plate or a sill trimmer and the bottom plate, is filled by a flat packer as long as the lintel or the trimmer. There are no other flat packers.
 - **No bay is clear for more than the nogging spacing,** unless it's under 30 mm wide. That's measured between the faces of the plates, noggings, sill trimmers and lintels, and leaves out holes.
 - **Every timber of a frame is in the cutting list exactly once,** with its size and the length that it has in the frame. Each line's quantity is the number of timbers of that part, size and length. The same holds of the list for all walls, and a size's total is the sum of its lines, without upright or flat packers.
@@ -58,7 +59,7 @@ This is where the proofs stop.
 These are only tested.
 
 - That no two timbers overlap, counting a lintel and its packing as side by side (so nothing is packed twice, and a flat packer's gap holds no uprights), none crosses a hole, each lintel rests on its row's number of jambs between full-height timbers, and each window has a sill trimmer. These are tried on generated, crowded walls of any height, sizes and lintel table, with their fixtures in any order.
-- On the same walls: where plates are joined and lapped, the 900 mm between an adjoining wall's blocks, the order of the marks, that no fixture is framed twice, and that a second face whose joins are all shared leaves the frame as it was.
+- On the same walls: which stud each plate is joined on, and how they're lapped, the 900 mm between an adjoining wall's blocks, the order of the marks, that no fixture is framed twice, and that a second face whose joins are all shared leaves the frame as it was.
 - By example: that bays are equal and noggings are even and staggered, what each piece is called, the reason that a warning gives, and rounding totals up to metres.
 - Which stick each piece goes on and in what order, the offcuts, the rip marks and the order's metres. These are compared with a slow model of the plan by hand, on generated walls and stock.
 - Adding, snapping and stretching fixtures, by mouse, finger and keys, and undo. That a tap or a pinch moves nothing, with emulated fingers and not on a real phone. Turning the other face on and off, and copying it.
@@ -80,7 +81,11 @@ The brief leaves these open, so check them against your engineer's details.
 - Jambs are placed first, then kings, then the studs beside adjoining walls, and then those behind sheet joins, from left to right whichever face they're on. Each uses timber that's already there if it can, and otherwise stands hard against it. A sliver that has to be solid gets an upright packer, which may be ripped as thin as 1. What's left is divided into equal bays, so 450 spacing behind 1200 sheets comes out at 400.
 - A flat packer is the wall's timber depth × its gap, in the wall's grade. It has no plate mark, and stays out of the metres even when it's as thick as a stud.
 - Noggings divide the studs' height evenly, and are staggered above and below each level. A gap of under 30 mm gets none. One that would run into an opening's frame is left out, or goes on the other side of its level if the spacing needs it. Behind an adjoining wall, blocks at most 900 apart take their place.
-- The bottom plate runs through doorways, to be cut out later. Long plates are joined on the middle of a line of studs. Where they can be, joins are kept clear of openings, and two top plates are lapped by 1200. Plates aren't lapped at corners.
+- The bottom plate runs through doorways, to be cut out later. Plates aren't lapped at corners.
+- A long plate's joins are chosen one at a time, from the left. A join can go on the middle of any line of studs, including kings, jambs, jacks and sill studs but not packers, that's more than 600 and at most "Longest plate" from the last join or the left end, and at least 1200 from the right end. Of those:
+  1. The bottom plate uses only the ones that are at least 300 from every doorway, if there are any. The upper top plate uses only those that are 1200 from every join under it, or failing that, the furthest from them.
+  2. Then the join goes on the furthest one that isn't in an opening, or the furthest of all if they all are.
+- So **a join can still fall in or beside an opening, or be lapped short,** with no warning, even where other joins would have avoided it. A bottom plate is joined under a window sooner than within 300 of a doorway. Check the joins that are listed under the plate marks.
 
 ## The sheets on a wall's two faces
 

@@ -99,7 +99,7 @@ test "the notes say where plates are joined, met and cut out" {
   enter(tab, "Longest plate", "4200")
   tab.click("Plate marks")
   expect tab.texts(css(".note")) == [
-    "Join the bottom plate at 3817.",
+    "Join the bottom plate at 3292.",
     "Join the top plate at 3817.",
     "Join the upper top plate at 2402.",
     "A1 meets this wall from 0 to 90.",

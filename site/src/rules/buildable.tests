@@ -152,6 +152,10 @@ test "another face that has no joins of its own changes nothing in the frame" (
   }
 }
 
+fn is_away_from_doors(frame: Frame, x: Int) -> Bool {
+  frame.openings.all(hole => hole.is_window or hole.left - x >= 300 or x - hole.right >= 300)
+}
+
 test "plates are joined on studs, and lapped and clear of openings if they can be" (
   sketch: Sketch,
 ) {
@@ -167,7 +171,9 @@ test "plates are joined on studs, and lapped and clear of openings if they can b
     expect possible.has(piece.right)
 
     joins_under = plates.filter(it => it.top == piece.bottom and it.left > 0).map(it => it.left)
-    lapped = possible.filter(x => joins_under.all(join => (join - x).abs() >= 1200))
+    away = possible.filter(x => is_away_from_doors(frame, x))
+    allowed = if piece.role == :bottom_plate and not away.is_empty() { away } else { possible }
+    lapped = allowed.filter(x => joins_under.all(join => (join - x).abs() >= 1200))
     clear = lapped.filter(x => not frame.openings.any(hole => hole.left <= x < hole.right))
     expect lapped.is_empty() or lapped.has(piece.right)
     expect clear.is_empty() or clear.has(piece.right)
@@ -193,7 +199,6 @@ test "each join is on the furthest stud that's best, and the bottom plate's keep
   frame = Frame(wall, two_lintels)
   studs = frame.row.posts.filter(post => post.right - post.left == wall.sizes.stud)
   middles = studs.map(post => (post.left + post.right) / 2)
-  doors = frame.openings.filter(hole => not hole.is_window)
   plates = frame.timbers.filter(
     it => it.role == :bottom_plate
       or (it.role == :top_plate and it.bottom == between_plates(wall).1)
@@ -201,7 +206,7 @@ test "each join is on the furthest stud that's best, and the bottom plate's keep
   for piece in plates.filter(it => it.right < wall.length) {
     furthest = min(piece.left + wall.sizes.longest_plate, wall.length - 1200)
     var choices = middles.filter(x => piece.left + 600 < x <= furthest)
-    away = choices.filter(x => doors.all(it => it.left - x >= 300 or x - it.right >= 300))
+    away = choices.filter(x => is_away_from_doors(frame, x))
     if piece.role == :bottom_plate and not away.is_empty() { choices = away }
     clear = choices.filter(x => not frame.openings.any(hole => hole.left <= x < hole.right))
     expect piece.right == (clear.max() else choices.max() else panic("a stud is always in reach"))

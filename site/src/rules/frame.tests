@@ -59,9 +59,17 @@ test "long plates are joined on studs, and the top two are lapped" {
   ]
 }
 
-test "a plate isn't joined in a doorway" {
+test "a plate isn't joined in a doorway, nor the bottom one beside it" {
   wall = wall_with([door(5550, 890)], length: 8400)
-  expect boxes(wall, :bottom_plate) == [(0, 5527, 0, 45), (5527, 8400, 0, 45)]
+  expect boxes(wall, :bottom_plate) == [(0, 5141, 0, 45), (5141, 8400, 0, 45)]
+  expect boxes(wall, :top_plate)[0] == (0, 5527, 2610, 2655)
+}
+
+test "if every stud in reach is near a doorway, the bottom plate is joined as the top one is" {
+  wall = Wall { ..wall_with([door(800, 2400)], length: 4800), sizes: Sizes { longest_plate: 3000 } }
+
+  expect boxes(wall, :bottom_plate) == [(0, 777, 0, 45), (777, 3600, 0, 45), (3600, 4800, 0, 45)]
+  expect boxes(wall, :top_plate)[0] == (0, 777, 2610, 2655)
 }
 
 test "a nogging gives way to a sill trimmer at its level" {

@@ -1,7 +1,9 @@
 // The top and bottom plates, which are joined on a stud if the wall is longer than the timber.
 import ./openings { Opening }
 import ./posts { Row, has_next_stud }
-import ./promises { has_entered_size, is_between_ends, is_plate_level, leaves_a_scrap }
+import ./promises {
+  has_entered_size, is_between_ends, is_near_doorway, is_plate_level, leaves_a_scrap,
+}
 import ./timber { Role, Timber }
 import ./uprights { wall_section }
 import ./wall { Wall }
@@ -11,8 +13,13 @@ const lap = 1200
 
 const shortest_piece = 600
 
+// The bottom plate is cut out of a doorway, so a join any nearer would leave a jamb stud on a
+// scrap.
+const doorway_margin = 300
+
 pub fn plates(wall: Wall, row: Row, openings: [Opening]) -> List<Timber> {
   proved require row.length == wall.length and row.is_spaced(wall.sizes.spacing)
+  proved require row.stud == wall.sizes.stud
   claim every timber in result { timber.role is :top_plate | :bottom_plate }
   claim every timber in result {
     has_entered_size(wall, timber) and is_between_ends(wall, timber)
@@ -36,12 +43,25 @@ pub fn plates(wall: Wall, row: Row, openings: [Opening]) -> List<Timber> {
     has_next_stud(row, wall.sizes.spacing, x)
   }
 
-  joins = choose_joins(wall, openings, centres, [])
+  doorways = openings.filter(opening => not opening.is_window)
+  bottom_joins = choose_joins(wall, openings, centres, doorways, [])
+  top_joins = choose_joins(wall, openings, centres, [], [])
 
-  var timbers =
-    plate(wall, :bottom_plate, 0, joins) + plate(wall, :top_plate, wall.stud_top(), joins)
+  bottom = plate(wall, :bottom_plate, 0, bottom_joins)
+  prove every x: Int { is_away(x, doorways) == not is_near_doorway(openings, x) }
+  prove every it in bottom {
+    it.right == wall.length or avoids_doorways(wall, centres, doorways, it.left, it.right)
+  }
+
+  prove every post in row.posts {
+    if post.width() == row.stud { centres.has(post.left + row.stud / 2) }
+  }
+
+  prove every it in bottom { not leaves_a_scrap(wall, row.posts, openings, it) }
+
+  var timbers = bottom + plate(wall, :top_plate, wall.stud_top(), top_joins)
   if wall.sizes.has_double_top_plate {
-    upper_joins = choose_joins(wall, openings, centres, joins)
+    upper_joins = choose_joins(wall, openings, centres, [], top_joins)
     timbers.append(plate(wall, :top_plate, wall.height - wall.sizes.plate, upper_joins))
   }
 
@@ -56,9 +76,30 @@ spec fn are_in_reach(wall: Wall, joins: [Int], end: Int) -> Bool {
   }
 }
 
-// Makes each piece as long as it can be, without leaving a stub at the end. It stops short of an
-// opening if it can, since a join in a doorway would have no stud to hold it.
-fn choose_joins(wall: Wall, openings: [Opening], centres: [Int], joins_below: [Int]) -> List<Int> {
+// Whether the piece from `start` ends away from the doorways, or has no stud in reach that is.
+spec fn avoids_doorways(
+  wall: Wall,
+  centres: [Int],
+  doorways: [Opening],
+  start: Int,
+  end: Int,
+) -> Bool {
+  furthest = min(start + wall.sizes.longest_plate, wall.length - lap)
+  is_away(end, doorways)
+    or (every x in centres {
+      if start + shortest_piece < x <= furthest { not is_away(x, doorways) }
+    })
+}
+
+// Makes each piece as long as it can be, without leaving a stub at the end. But first, where it
+// can, it keeps away from `doorways`, laps `joins_below`, and stays out of openings.
+fn choose_joins(
+  wall: Wall,
+  openings: [Opening],
+  centres: [Int],
+  doorways: [Opening],
+  joins_below: [Int],
+) -> List<Int> {
   proved require every x in 0..wall.length - lap {
     any centre in centres { x < centre <= x + wall.sizes.spacing }
   }
@@ -66,6 +107,9 @@ fn choose_joins(wall: Wall, openings: [Opening], centres: [Int], joins_below: [I
   proved require every join in joins_below { 0 < join < wall.length }
   claim are_in_reach(wall, result, wall.length)
   claim every join in result { 0 < join < wall.length }
+  claim every i in 0..result.size {
+    avoids_doorways(wall, centres, doorways, result.get(i - 1) else 0, result[i])
+  }
 
   var joins = List<Int>(), start = 0
   while wall.length - start > wall.sizes.longest_plate {
@@ -74,15 +118,24 @@ fn choose_joins(wall: Wall, openings: [Opening], centres: [Int], joins_below: [I
       0 < joins[i] - (joins.get(i - 1) else 0) <= wall.sizes.longest_plate
     }
 
+    invariant every i in 0..joins.size {
+      avoids_doorways(wall, centres, doorways, joins.get(i - 1) else 0, joins[i])
+    }
+
     furthest = min(start + wall.sizes.longest_plate, wall.length - lap)
     prove any centre in centres { start + shortest_piece < centre <= furthest }
     in_reach = centres.filter(x => start + shortest_piece < x <= furthest)
-    start = in_reach.max_by(x => (lap_at(x, joins_below), is_clear(x, openings), x))
-      else panic("a plate always spans a bay")
+    start = in_reach.max_by(
+      x => (is_away(x, doorways), lap_at(x, joins_below), is_clear(x, openings), x)
+    ) else panic("a plate always spans a bay")
     joins.push(start)
   }
 
   joins
+}
+
+fn is_away(x: Int, doorways: [Opening]) -> Bool {
+  doorways.all(door => x <= door.left - doorway_margin or door.right + doorway_margin <= x)
 }
 
 fn is_clear(x: Int, openings: [Opening]) -> Bool {
@@ -97,6 +150,13 @@ fn plate(wall: Wall, role: Role, bottom: Int, joins: [Int]) -> List<Timber> {
   proved require role is :top_plate | :bottom_plate and are_in_reach(wall, joins, wall.length)
   proved require every join in joins { 0 < join < wall.length }
   claim every timber in result { timber.role == role }
+  claim every timber in result {
+    timber.right == wall.length
+      or (any i in 0..joins.size {
+        timber.left == (joins.get(i - 1) else 0) and timber.right == joins[i]
+      })
+  }
+
   claim every timber in result {
     has_entered_size(wall, timber) and is_between_ends(wall, timber)
   }

@@ -109,8 +109,8 @@ pub spec fn is_near_doorway(openings: [Opening], x: Int) -> Bool {
   }
 }
 
-// Whether a piece of bottom plate stops within 300 of a doorway, though it could have been joined on
-// a stud that's clear of them all.
+// Whether a piece of bottom plate stops within 300 of a doorway, though it could have been joined
+// on a stud that's clear of them all.
 pub spec fn leaves_a_scrap(wall: Wall, posts: [Post], openings: [Opening], timber: Timber) -> Bool {
   timber.role == :bottom_plate
     and timber.right < wall.length

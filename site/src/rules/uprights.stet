@@ -86,6 +86,7 @@ spec fn is_whole(wall: Wall, timbers: [Timber], openings: [Opening], post: Post)
 
 spec fn is_accounted_for(wall: Wall, openings: [Opening], timber: Timber) -> Bool {
   is_between_ends(wall, timber)
+    and timber.role != :bottom_plate
     and not is_too_short(wall, timber)
     and (has_entered_size(wall, timber) or (any opening in openings { timber == lintel(opening) }))
 }
