@@ -45,7 +45,7 @@ These are proved, for every wall and table that the page accepts. A fixture is a
 - **Every stick is a stock length for its size, and holds its pieces and saw cuts.** None is empty, and no shorter stock length would hold its pieces.
 - **The order buys exactly the saw plan's sticks.** Its count for each size and length, and the count on each row of the plan, is the number of such sticks.
 - **Dragging a whole fixture, or pressing an arrow key, never takes it out of the wall,** and it goes just where it's sent if that's inside. Working out where a drag sends it is only tested. You can still drag it into another fixture, or stretch it or type it past an end, and it's then flagged.
-- **No item number is placed on a lintel's size or on another number,** and an item is listed as not shown just when it has no number on the drawing. Each size is given a place within its own lintel's length. That the letters stay in those places, that nothing else is drawn over them, that a number marks the right timber, and that an ordinary wall has room for every number, are only tested.
+- **No item number is placed on a lintel's size or on another number,** and an item is listed as not shown just when it has no number on the drawing. Each size is given a place within its own lintel's length. That the letters stay in those places, that nothing else is drawn over them, that a number marks the right timber, and that the example's walls have room for every number, are only tested.
 - **Framing a wall and finding its warnings always finish,** and never panic.
 
 This is where the proofs stop.
@@ -100,7 +100,7 @@ The brief leaves these open, so check them against your engineer's details.
 
 - Nothing covers a lintel's size, on paper or on the page, where it's drawn over a selected opening's dots. A size that's too long for its lintel is written smaller.
 - Each timber has its item number on it. If a size, other words or another number is in the way, the number slides along its timber, or else stands aside on a line to it. Those of lintel packing and flat packers always stand aside.
-- **A wall can be too crowded for its numbers.** A number's disc is a sixtieth of the wall's length across, or more on a short, tall wall, and is moved aside by at most four discs each way. One that finds no room is left off. Every item gets one number before any gets a second, and a note under the drawing lists the items that got none. That takes something like twelve different windows within 5 m of a 20 m wall.
+- **A wall can be too crowded for its numbers.** A number's disc is a sixtieth of the wall's length across, or more on a short, tall wall, and is moved aside by at most four discs each way. One that finds no room is left off. Every item gets one number before any gets a second, and a note under the drawing lists the items that got none. Twelve different windows within 5 m of a 20 m wall lose four numbers that way.
 
 ## How it orders timber
 
@@ -117,6 +117,6 @@ The brief leaves these open, so check them against your engineer's details.
 
 - `site/src/rules/` has the framing and its claims, with no vars or views. Begin at `frame.stet`. Its claims are written in the terms of `promises.stet`, which repeats some of the code's sums on purpose, so don't merge the two. The timber order and its claims begin at `order.stet`, and `tags.stet` places the item numbers.
 - `site/src/state.stet` has the saved job and its history, and `editing.stet` the changes to it.
-- `site/src/views/` draws it.
+- `site/src/views/` draws it. `board.stet` hands a pinch's first finger to zoomable by sending it an event, which is the page's only use of `browser.Navigation`.
 
 It uses Stet's look, data_table, zoomable, undo, uploads, icons, dialog, toasts, tabs, menus, tooltips and shortcuts. It leaves out data_table's grid, since a lintel table has only a few rows, and plain fields in its cells show that they can be edited. It leaves out combobox's MultiSelect for the stock lengths, since that takes each entry as its comma is typed: "4,800" would add an 800, where a plain field refuses the whole list.
