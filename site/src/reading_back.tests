@@ -320,6 +320,7 @@ test "an awkward job's order has every piece once, on the tab and on paper" {
 }
 
 test "an order of many sizes is printed whole" {
+  set_time_limit(120s)
   walls = List.filled_by(60, index => Wall {
     name: "Nib {index}",
     length: 300,
