@@ -21,7 +21,7 @@ On a touch screen, a finger that never gets more than 10 pixels from where it la
 
 Each strip of plate marks prints whole, and shrinks to fit whatever the font size, scale or margins. On a narrow screen it scrolls.
 
-Your browser keeps one job, and edits can be undone until the page is closed. **Job** saves it to a file, or opens another, and asks before it replaces your work.
+Your browser keeps one job. **Job** saves it to a file, or opens another, and asks before it replaces your work.
 
 If a hand-edited file lacks one of a wall's timber sizes, spacings or sheet sizes, it gets the page's starting size, even if the job says that its sizes are confirmed. The same goes for the stock lengths, the saw cut and the ticks. There's no starting size for a wall's length or height, a fixture or a lintel row, so a file that lacks one of those is refused.
 
@@ -112,6 +112,16 @@ The brief leaves these open, so check them against your engineer's details.
 - A lintel with no size, or a piece that's longer than every stock length for it, is never guessed, split or shortened. It's shown in red under **Not in this order**.
 - Sizes are listed by their longest piece, and each one's metres are rounded up to a tenth. In the saw plan, sticks of the same walls' same items share a row.
 - With "Every wall" on, the site sheets end with the order, on its own sheet, and then the saw plan. The ticks choose the walls of those two alone.
+
+## Limits
+
+- Undo keeps the last 200 edits. It forgets them when the page is closed or reloaded, and when another tab edits the job.
+- **Add window** and **Add door** can refuse a low wall whose lintels are deep. To get round that, raise the wall, add the opening, lower its head, and then lower the wall again. With a 240 deep lintel, a wall that's 2429 high refuses a window. Add it at 2430, lower its head to 2070, and the wall can go down to 2400.
+- Of two lintel rows with the same span and depth, the first is used, with no warning.
+- Grades that differ only in their capitals, such as MGP10 and mgp10, are ordered as different timbers.
+- Packing can be ordered in a thickness that no yard sells. A 35 thick lintel in a 90 wall has packing that's 55 thick.
+- A lintel with no size leaves its jack studs and packing out of the cutting lists and the order.
+- A top plate can be joined over a lintel where no stud stands, if the lintel has a flat packer in place of jack studs.
 
 ## The code
 
