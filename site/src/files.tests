@@ -1,14 +1,9 @@
 import json
 import test_tabs { BrowserTab, css, open_blank_tab, open_tab, role }
 import ./rules/job { Job, example_job }
-import ./steps { chain, enter, enter_other_face, example_order, other_sheets, to_buy }
+import ./steps { chain, enter, enter_other_face, example_order, other_sheets, pick, to_buy }
 
 with test_tabs
-
-fn pick(tab: BrowserTab, item: Str) {
-  tab.click("Job")
-  tab.click(item)
-}
 
 fn open(tab: BrowserTab, bytes: [u8]) {
   tab.add_file("job.json", "application/json", bytes)

@@ -1,5 +1,6 @@
 import test_tabs { css, open_tab }
-import ./steps { chain, enter }
+import ./rules/lintels { Lintel }
+import ./steps { add_lintel_row, chain, enter, listed, pick }
 
 with test_tabs
 
@@ -61,4 +62,35 @@ test "a row that's half typed is still there after a look at another list" {
   tab.click("Cutting list")
   tab.click("Lintel table")
   for field in fields { expect tab.value(field) == "200" }
+}
+
+test "of two rows with the same span and depth, the first is used, with no warning" {
+  tab = open_tab("/")
+  tab.click("Lintel table")
+  add_lintel_row(tab, Lintel { span: 1800, depth: 190, thickness: 63, grade: "LVL", jambs: 3 })
+  expect tab.texts(css(".lintel-label"))[0] == "190 × 45 MGP10"
+  expect tab.count(css(".warnings p")) == 0
+  tab.click("Remove row 3")
+  tab.click("Cutting list")
+  expect listed(tab, "Lintel")[0] == "190 × 63 LVL|1780|1"
+  expect listed(tab, "Lintel packing")[0] == "190 × 27 MGP10|1780|1"
+  expect listed(tab, "Jamb stud") == ["90 × 45 MGP10|2055|8"]
+}
+
+test "a low wall with deep lintels refuses a window, but can be lowered once it has one" {
+  tab = open_tab("/")
+  pick(tab, "Start a new job")
+  tab.click("Lintel table")
+  add_lintel_row(tab, Lintel { span: 2400, depth: 240, thickness: 45, grade: "LVL", jambs: 2 })
+  enter(tab, "Frame height", "2429")
+  tab.click("Add window")
+  expect tab.has_text(css(".toast"), "no room") and tab.count(css(".handle")) == 0
+  enter(tab, "Frame height", "2430")
+  tab.click("Add window")
+  expect tab.value("Opening width") == "1210" and tab.value("From left end") == "1190"
+  expect tab.value("Head height") == "2100"
+  enter(tab, "Head height", "2070")
+  enter(tab, "Frame height", "2400")
+  expect tab.count(css(`.hole[x="1190"][y="-2070"][width="1210"]`)) == 1
+  expect chain(tab) == "1190 1210 1200 3600 2400" and tab.count(css(".warnings p")) == 0
 }

@@ -1,5 +1,5 @@
 import test_tabs { BrowserTab, css, open_tab }
-import ./steps { enter, rows }
+import ./steps { add_opening, enter, listed, rows }
 
 with test_tabs
 
@@ -128,4 +128,48 @@ test "a bottom plate is joined at least 300 from a doorway, and the top plates a
       "2|Bottom plate|90 × 45 MGP10|{min(bottom, 9000 - bottom)}|1",
     ]
   }
+}
+
+fn add_wall(tab: BrowserTab, length: Str, longest_plate: Str) {
+  tab.click("Add wall")
+  enter(tab, "Length", length)
+  enter(tab, "Longest plate", longest_plate)
+}
+
+fn plate_joins(tab: BrowserTab) -> List<Text> {
+  tab.texts(css(".note")).filter(note => note.starts_with("Join"))
+}
+
+test "a bottom plate is joined under a window sooner than beside a doorway, with no warning" {
+  tab = open_tab("/")
+  add_wall(tab, length: "4800", longest_plate: "3000")
+  add_opening(tab, "window", left: 600, width: 1210)
+  add_opening(tab, "door", left: 2000, width: 890)
+  tab.click("Plate marks")
+  expect plate_joins(tab) == [
+    "Join the bottom plate at 1516.",
+    "Join the bottom plate at 3600.",
+    "Join the top plate at 2957.",
+    "Join the upper top plate at 1516.",
+    "Join the upper top plate at 3600.",
+  ]
+  expect tab.count(css(".warnings p")) == 0
+}
+
+test "a top plate can be joined over a lintel's flat packer, where no stud stands" {
+  tab = open_tab("/")
+  add_wall(tab, length: "6000", longest_plate: "4200")
+  add_opening(tab, "door", left: 1500, width: 1830)
+  enter(tab, "Frame height", "2440")
+  expect listed(tab, "Flat packer") == ["90 × 10 MGP10|2010|1"] and listed(tab, "Jack stud") == []
+  tab.click("Plate marks")
+  expect plate_joins(tab) == [
+    "Join the bottom plate at 4200.",
+    "Join the top plate at 4200.",
+    "Join the upper top plate at 1477.",
+    "Join the upper top plate at 2876.",
+  ]
+
+  // The top plate has no mark between the door's two king studs.
+  expect marks_on(tab, "top").contains(" 1365K 3420K ")
 }

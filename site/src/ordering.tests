@@ -243,3 +243,34 @@ test "each entry is one step to undo, whether it ends with Enter or by leaving i
     tab.click("Undo")
   }
 }
+
+test "one short stock length leaves out every longer piece, wall by wall and item by item" {
+  tab = open_order()
+  enter(tab, "Stock lengths", "2400")
+  expect left_out(tab).map(line => Text(line.cut('.').0)) == [
+    "North item 1 (Bottom plate), 1 at 6000",
+    "North item 2 (Top plate), 2 at 6000",
+    "North item 3 (Common stud), 5 at 2565",
+    "North item 4 (King stud), 4 at 2565",
+    "North item 5 (Junction stud), 3 at 2565",
+    "Bathroom item 1 (Bottom plate), 1 at 3000",
+    "Bathroom item 2 (Top plate), 1 at 3000",
+    "Bathroom item 3 (Common stud), 6 at 2630",
+    "Bathroom item 4 (King stud), 2 at 2630",
+  ]
+  expect covers(tab) == "This order covers North, Bathroom: 46 pieces on 18 sticks."
+}
+
+test "a grade in other capitals is ordered apart, and packing in whatever thickness it has" {
+  tab = open_order()
+  enter(tab, "Timber grade", "mgp10")
+  expect covers(tab) == "This order covers North, Bathroom: 71 pieces on 22 sticks."
+  expect to_buy(tab).has("90 × 45 mgp10|12 of 6000|72.0 m")
+  expect to_buy(tab).has("90 × 45 MGP10|1 of 2400|2.4 m")
+  tab.click("Undo")
+  tab.click("Lintel table")
+  enter(tab, "Row 3 thickness", "35")
+  tab.click("Timber order")
+  expect to_buy(tab).filter(row => row.starts_with("190 ×"))
+    == ["190 × 35 MGP10|1 of 2400|2.4 m", "190 × 55 MGP10|1 of 2400|2.4 m"]
+}

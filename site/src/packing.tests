@@ -1,13 +1,8 @@
 // Lintel packing and flat packers, as the builder sees them on the page.
 import test_tabs { BrowserTab, css, open_tab, role }
-import ./steps { enter, rows }
+import ./steps { enter, listed, rows }
 
 with test_tabs
-
-// A part's lines in the cutting list, each as its size, its length and its quantity.
-fn listed(tab: BrowserTab, part: Str) -> List<Text> {
-  rows(tab).filter_map(row => row.cut_text("|{part}|").1.map(rest => Text(rest)))
-}
 
 fn pieces_to_cut(tab: BrowserTab) -> Text { tab.texts(css(".figures dd"))[3] }
 

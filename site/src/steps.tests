@@ -2,6 +2,7 @@
 import json
 import test_tabs { BoundingBox, BrowserTab, css, open_blank_tab }
 import ./rules/job { Job }
+import ./rules/lintels { Lintel }
 
 // A test can't fill `:unsent` before the page loads, so the job comes in as an earlier version's.
 pub fn open_job(job: Job) -> BrowserTab {
@@ -22,6 +23,29 @@ pub fn is_within(inner: BoundingBox, outer: BoundingBox) -> Bool {
 pub fn enter(tab: BrowserTab, field: Str, text: Str) {
   tab.type(field, text)
   tab.press("enter")
+}
+
+// Chooses an item of the Job menu.
+pub fn pick(tab: BrowserTab, item: Str) {
+  tab.click("Job")
+  tab.click(item)
+}
+
+// `kind` is "window" or "door". The new one is left selected.
+pub fn add_opening(tab: BrowserTab, kind: Str, left: Int, width: Int) {
+  tab.click("Add {kind}")
+  enter(tab, "Opening width", "{width}")
+  enter(tab, "From left end", "{left}")
+}
+
+// The Lintel table tab has to be open.
+pub fn add_lintel_row(tab: BrowserTab, row: Lintel) {
+  tab.type("Span", "{row.span}")
+  tab.type("Lintel depth", "{row.depth}")
+  tab.type("Lintel thickness", "{row.thickness}")
+  tab.type("Lintel grade", row.grade)
+  tab.type("Jambs", "{row.jambs}")
+  tab.click("Add row")
 }
 
 pub const other_face = "Other face is different"
@@ -50,6 +74,11 @@ pub fn chain(tab: BrowserTab) -> Text { tab.texts(css("#board .dimension text"))
 pub fn rows(tab: BrowserTab, selector: Str = ".lists") -> List<Text> {
   cells = tab.texts(css("{selector} .cutting tbody tr > *"))
   List.filled_by(cells.size / 5, row => cells[5 * row..5 * row + 5].join("|"))
+}
+
+// A part's lines in the cutting list, each as its size, its length and its quantity.
+pub fn listed(tab: BrowserTab, part: Str) -> List<Text> {
+  rows(tab).filter_map(row => row.cut_text("|{part}|").1.map(rest => Text(rest)))
 }
 
 // Each row of the timber order that `selector` finds, as its size, its sticks and its metres.

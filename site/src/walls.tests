@@ -105,3 +105,21 @@ test "however walls are edited, switched, undone and redone, none changes out of
     before = after
   }
 }
+
+test "Undo keeps the last 200 edits" {
+  set_time_limit(3m)
+  tab = open_tab("/")
+  tab.press_in("Window W1", "right")
+  for _ in 0..100 {
+    tab.press("up")
+    tab.press("down")
+  }
+
+  for _ in 0..200 {
+    expect not tab.is_disabled("Undo")
+    tab.click("Undo")
+  }
+
+  expect tab.is_disabled("Undo")
+  expect tab.value("From left end") == "790" and tab.value("Head height") == "2100"
+}
