@@ -1,11 +1,12 @@
 // The things that a builder can do to a job's walls and fixtures.
 import widgets/toasts
-import ./rules/placing { Kind, moved, new_fixture, unused_name }
+import ./gesture
+import ./rules/placing { Drag, Kind, moved, new_fixture, unused_name, with_drag }
 import ./rules/wall { Wall }
 import ./state
 
 pub fn add_fixture(kind: Kind) {
-  state.let_go()
+  gesture.abandon()
   fixture = new_fixture(state.shown_wall, state.current_job.lintels, kind) else {
     toasts.show(
       "There's no room for that. Move something, or make the wall larger.",
@@ -29,6 +30,14 @@ pub fn nudge(dx: Int, dy: Int) {
   after =
     moved(state.shown_wall, state.current_job.lintels, state.shown_wall.fixtures[index], dx, dy)
   state.change_fixture(fixture => fixture = after)
+}
+
+// Reading `state.shown_wall` here, between the lift and the save, would have it framed all over
+// again.
+pub fn drop(drag: Drag) {
+  job = state.current_job
+  after = with_drag(job.walls[state.wall_index], job.lintels, drag)
+  state.change_wall(wall => wall = after)
 }
 
 pub fn rename_wall(name: Str) {

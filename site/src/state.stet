@@ -1,9 +1,11 @@
 // The job, which is saved in the browser, and the part of it that's being worked on.
 import storage
 import extra/undo
+import ./gesture
 import ./rules/cutting { cutting_list }
 import ./rules/frame { Frame }
 import ./rules/job { Job, example_job }
+import ./rules/placing { with_drag }
 import ./rules/wall { Fixture, Wall }
 
 data Snapshot { job: Job, wall_index: Int, selected: Int? }
@@ -21,13 +23,6 @@ var chosen_wall = 0
 // The selected fixture's place in its wall's list.
 pub var selected: Int? = none
 
-// The selected fixture as it is partway through a drag. It's shown, but not saved until it's
-// dropped.
-pub var preview: Fixture? = none
-
-// The pointer that's holding the selected fixture.
-pub var holder: Int? = none
-
 pub live current_job = @store.value
 
 pub live is_unreadable =
@@ -38,17 +33,11 @@ pub live can_redo = @history.can_redo()
 
 // The chosen wall may have been removed.
 pub live wall_index = min(@chosen_wall, @current_job.walls.size - 1)
-pub live shown_wall = with_preview(@current_job.walls[@wall_index], @selected, @preview)
+
+// A drag is shown as it goes, but isn't saved until it's dropped.
+pub live shown_wall = with_drag(@current_job.walls[@wall_index], @current_job.lintels, gesture.drag)
 pub live shown_frame = Frame(@shown_wall, @current_job.lintels)
 pub live lines = cutting_list(@shown_frame.timbers)
-
-fn with_preview(take wall: Wall, index: Int?, held: Fixture?) -> Wall {
-  if index is some(at) and at < wall.fixtures.size and held is some(fixture) {
-    wall.fixtures[at] = fixture
-  }
-
-  wall
-}
 
 pub fn choose_wall(index: Int) {
   select(none)
@@ -56,23 +45,13 @@ pub fn choose_wall(index: Int) {
 }
 
 pub fn select(index: Int?) {
-  let_go()
+  gesture.abandon()
   @selected = index
 }
 
-pub fn hold(index: Int, pointer: Int) {
-  select(index)
-  @holder = pointer
-}
-
-pub fn show_preview(fixture: Fixture) { @preview = fixture }
-
-// Ends a drag without keeping it.
-pub fn let_go() { (@holder, @preview) = (none, none) }
-
 // Every edit comes through here, and is one step to undo.
 pub fn change_job(change: fn(edit Job)) {
-  let_go()
+  gesture.abandon()
   var changed = copy @current_job
   change(edit changed)
   if changed == @current_job { return }

@@ -227,3 +227,33 @@ test "when the wall is zoomed, a finger's drag doesn't pan it, and two quick tap
   touch(tab, on_door, 20.0, 0.0)
   expect not tab.is_disabled("Undo") and tab.bounding_box(css("#board")) == before
 }
+
+test "a drag that's interrupted is put back, and the next finger drags as usual" {
+  tab = open_phone()
+  slide(tab, land(tab, on_window), 20.0, 0.0)
+  expect chain(tab).starts_with("1140 1510")
+  tab.cancel_touch()
+  expect is_untouched(tab)
+  wait(1s)
+  touch(tab, on_window, 20.0, 0.0)
+  expect tab.value("From left end") == "1140"
+}
+
+test "a finger whose drag was abandoned by Escape can still begin a pinch" {
+  tab = open_phone()
+  first = land(tab, on_right_dot)
+  tab.press("escape")
+  expect_zoom_alone(tab, first, land(tab, on_door, number: 2))
+}
+
+test "the mouse takes over from a finger, which then drops nothing" {
+  tab = open_phone()
+  slide(tab, land(tab, on_window), 20.0, 0.0)
+  tab.point_at(css("#board"), 4200.0, -1500.0)
+  tab.pointer_down()
+  tab.point_at(css("#board"), 4500.0, -1500.0)
+  tab.finger_up()
+  expect tab.is_disabled("Undo")
+  tab.pointer_up()
+  expect chain(tab) == "780 1510 1850 890 970 6000 2700"
+}

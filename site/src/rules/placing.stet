@@ -7,6 +7,10 @@ import ./wall { Fixture, Shape, Wall }
 // The part of a fixture that's being dragged.
 pub type Grip = whole | left_side | right_side | head | sill
 
+// How far the fixture at `index` in its wall's list has been pulled. `dx` is to the right, and `dy`
+// is up.
+pub data Drag { index: Int, grip: Grip, dx: Int, dy: Int }
+
 pub table Kind | label: Str       | prefix: Str {
   window       | "Window"         | "W"
   door         | "Door"           | "D"
@@ -28,8 +32,16 @@ pub fn kind_of(shape: Shape) -> Kind {
   }
 }
 
-// `dx` is to the right, and `dy` is up.
-pub fn dragged(wall: Wall, lintels: [Lintel], index: Int, grip: Grip, dx: Int, dy: Int) -> Fixture {
+// The fixture may have gone, if another tab has just changed the wall.
+pub fn with_drag(take wall: Wall, lintels: [Lintel], drag: Drag?) -> Wall {
+  if drag is some(it) and it.index < wall.fixtures.size {
+    wall.fixtures[it.index] = dragged(wall, lintels, it.index, it.grip, it.dx, it.dy)
+  }
+
+  wall
+}
+
+fn dragged(wall: Wall, lintels: [Lintel], index: Int, grip: Grip, dx: Int, dy: Int) -> Fixture {
   var fixture = wall.fixtures[index]
   right = fixture.right()
   match grip {
