@@ -2,7 +2,8 @@
 // timber or on a line to it.
 import ./cutting { Line, cut_of }
 import ./frame { Frame }
-import ./labels { Area, hole_labels, junction_label, size_label }
+import ./labels { hole_labels, junction_label, size_label }
+import ./paper { Area, Paper }
 import ./timber { Timber }
 import ./wall { Wall }
 
@@ -40,10 +41,10 @@ spec fn Tag.covers(self, area: Area) -> Bool {
     and area.bottom - @radius <= @at.y <= area.top + @radius
 }
 
-pub fn Numbering.new(wall: Wall, frame: Frame, lines: [Line], em: Int) -> Numbering {
+pub fn Numbering.new(wall: Wall, frame: Frame, lines: [Line], paper: Paper) -> Numbering {
   // No tag covers a lintel's size, or another tag.
   claim every tag in result.tags {
-    every opening in frame.openings { not tag.covers(size_label(opening, em).area()) }
+    every opening in frame.openings { not tag.covers(size_label(opening, paper.em).area()) }
   }
 
   claim every i in 0..result.tags.size {
@@ -55,16 +56,11 @@ pub fn Numbering.new(wall: Wall, frame: Frame, lines: [Line], em: Int) -> Number
     result.unshown.has(number) == result.tags.all(tag => tag.number != number)
   }
 
-  // The words stay clear, and so do the dimensions and the zoom buttons, which are outside `room`.
+  // Tags keep off all the words on the drawing.
+  em = paper.em
   labels = frame.openings.map(opening => size_label(opening, em))
     + frame.openings.flat_map(opening => hole_labels(opening, em))
-    + frame.junctions.map(junction => junction_label(wall, junction, em))
-  room = Area {
-    left: -em * 3 / 2,
-    right: wall.length + 2 * em,
-    bottom: -em,
-    top: wall.height + 2 * em,
-  }
+    + frame.junctions.map(junction => junction_label(junction, paper))
 
   var taken = labels.map(label => label.area()), tags = List<Tag>(), tagged = Set<Int>()
   for round in Round.all {
@@ -79,7 +75,7 @@ pub fn Numbering.new(wall: Wall, frame: Frame, lines: [Line], em: Int) -> Number
 
       usual = usual_tag(wall, timber, number, em)
       tried: List<Tag> = if round.may_move { other_places(usual, timber) } else { [usual] }
-      placed = tried.first_where(tag => is_free(tag.area(), room, taken)) else continue
+      placed = tried.first_where(tag => is_free(tag.area(), paper.tag_room, taken)) else continue
       prove every area in taken { not placed.covers(area) }
       taken.push(placed.area())
       tags.push(placed)
@@ -152,7 +148,7 @@ fn aside(usual: Tag) -> List<Tag> {
 fn squared_distance(a: Point, b: Point) -> Int { (a.x - b.x).pow(2) + (a.y - b.y).pow(2) }
 
 // Packing is behind its lintel, and a flat packer is hard against a plate, so their tags stand
-// aside.
+// aside. They go just under the lintel, above the top plates, or above the sill trimmer.
 fn usual_tag(wall: Wall, timber: Timber, number: Int, em: Int) -> Tag {
   (x, y) = usual_target(timber)
   tag_y = match timber.role {
@@ -169,13 +165,28 @@ fn usual_tag(wall: Wall, timber: Timber, number: Int, em: Int) -> Tag {
 fn usual_target(timber: Timber) -> (Int, Int) {
   (width, height) = (timber.right - timber.left, timber.top - timber.bottom)
   (x, y) = (timber.left + width / 2, timber.bottom + height / 2)
+
+  // Each of these goes up by one from a timber to the next that's hard against it, so its remainder
+  // gives the two different places.
+  (column, layer) = (timber.left / width, timber.bottom / height)
   match timber.role {
+    // A lintel's middle has its size on it, so the lintel, its flat packer and its packing share
+    // out the rest. Packing is marked low down, on its dashed outline. A sill trimmer matches its
+    // lintel.
     :lintel | :sill => (timber.left + width / 10, y)
-    :lintel_packing => (timber.left + width * 3 / 4, timber.bottom + height / 8)
     :flat_packer => (timber.left + width / 4, y)
-    :top_plate => (timber.left + width * (6 + timber.bottom / height % 2) / 14, y)
-    :jack => (x, timber.bottom + height * (1 + timber.left / width % 2) / 3)
-    _ if timber.role.is_upright => (x, timber.bottom + height * (14 + timber.left / width % 3) / 19)
+    :lintel_packing => (timber.left + width * 3 / 4, timber.bottom + height / 8)
+
+    // Two top plates take turns at the middle, and a fourteenth to the left of it.
+    :top_plate => (timber.left + width * (6 + layer % 2) / 14, y)
+
+    // Jack studs are short, so they take turns at a third and two thirds of the way up.
+    :jack => (x, timber.bottom + height * (1 + column % 2) / 3)
+
+    // The rest often stand in threes, as a king and two jambs do. They take turns at 14, 15 and 16
+    // nineteenths of the way up, which is above a middle row of noggings. On an ordinary wall a
+    // nineteenth is a little more than a tag's width.
+    _ if timber.role.is_upright => (x, timber.bottom + height * (14 + column % 3) / 19)
     else => (x, y)
   }
 }

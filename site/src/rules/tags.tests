@@ -5,10 +5,9 @@ import ./lintels { Lintel }
 import ./sketches { Sketch }
 import ./wall { Length }
 
-// The text is as large as the page draws it.
 fn numbered(wall: Wall, lintels: [Lintel]) -> Numbering {
   frame = Frame(wall, lintels)
-  Numbering(wall, frame, cutting_list(frame.timbers), max(wall.length, wall.height * 22 / 10) / 72)
+  Numbering(wall, frame, cutting_list(frame.timbers), Paper(wall))
 }
 
 fn expect_on_own_timbers(wall: Wall, lintels: [Lintel]) {

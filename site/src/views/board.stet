@@ -2,9 +2,10 @@
 import browser
 import extra/zoomable { Zoomable }
 import ../rules/cutting { Cut }
+import ../rules/paper { Paper }
 import ../rules/tags { Numbering }
 import ../state
-import ./elevation { Drawing, Lettering, Paper, Unshown }
+import ./elevation { Drawing, Lettering, Unshown, view_box }
 import ./handles { Handles }
 import ./pointers
 
@@ -12,7 +13,7 @@ live paper = Paper(state.shown_wall)
 
 pub view Board(shows_sheets: Bool, shows_numbers: Bool, lit: Cut? = none) {
   live numbering = if shows_numbers {
-    Numbering(state.shown_wall, state.shown_frame, state.lines, @paper.em)
+    Numbering(state.shown_wall, state.shown_frame, state.lines, @paper)
   } else {
     Numbering { tags: [], unshown: [] }
   }
@@ -24,7 +25,7 @@ pub view Board(shows_sheets: Bool, shows_numbers: Bool, lit: Cut? = none) {
   >
     <svg
       id="board"
-      viewBox="{@paper.left} {@paper.top} {@paper.width} {@paper.height}"
+      viewBox={view_box(@paper.edges)}
       role="group"
       aria-label="Wall frame"
       on.mount={pointers.listen(element)}
@@ -42,4 +43,3 @@ pub view Board(shows_sheets: Bool, shows_numbers: Bool, lit: Cut? = none) {
   </Zoomable>
   <Unshown numbers={@numbering.unshown}/>
 }
-

@@ -4,39 +4,29 @@ import ../rules/cutting { Cut, cut_of }
 import ../rules/frame { Frame }
 import ../rules/labels { Label, hole_labels, junction_label, size_label }
 import ../rules/openings { Opening }
+import ../rules/paper { Area, Paper }
 import ../rules/tags { Tag }
 import ../rules/timber { Timber }
 import ../rules/wall { Faces, Wall }
 
-// The part of the plane that's shown. `em` is the size of its text.
-pub data Paper { left: Int, top: Int, width: Int, height: Int, em: Int }
-
-// A short wall gets wide margins, so that it isn't drawn taller than the screen.
-pub fn Paper.new(wall: Wall) -> Paper {
-  span = max(wall.length, wall.height * 22 / 10)
-  em = span / 72
-  Paper {
-    left: (wall.length - span) / 2 - 4 * em,
-    top: -wall.height - 4 * em,
-    width: span + 7 * em,
-    height: wall.height + 10 * em,
-    em,
-  }
+pub fn view_box(area: Area) -> Text {
+  "{area.left} {-area.top} {area.width()} {area.top - area.bottom}"
 }
 
 pub view Drawing(wall: Wall, frame: Frame, shows_sheets: Bool, lit: Cut? = none) {
-  live em = Paper(wall).em
+  live paper = Paper(wall)
+  live em = @paper.em
 
   <g class="drawing" font-size={@em}>
     for i, junction in frame.junctions key i {
       <rect
         class="adjoining"
         x={junction.left}
-        y={-wall.height - @em}
+        y={-@paper.overhang}
         width={junction.width}
-        height={wall.height + @em}
+        height={@paper.overhang}
       />
-      <Words label={junction_label(wall, junction, @em)} is_name={true}/>
+      <Words label={junction_label(junction, @paper)} is_name={true}/>
     }
     for i, opening in frame.openings key i { <Hole opening={opening} em={@em}/> }
     for i, timber in frame.timbers key i { <Piece timber={timber} is_lit={lit == cut_of(timber)}/> }
@@ -46,12 +36,12 @@ pub view Drawing(wall: Wall, frame: Frame, shows_sheets: Bool, lit: Cut? = none)
           class="sheet-join join-{wall.faces_at(x).name}"
           x1={x}
           x2={x}
-          y1={-wall.height - @em}
+          y1={-@paper.overhang}
           y2={@em / 2}
         />
       }
     }
-    <Dimensions wall={wall} openings={frame.openings} em={@em}/>
+    <Dimensions wall={wall} openings={frame.openings} paper={@paper}/>
   </g>
 }
 
@@ -152,16 +142,18 @@ view Disc(tag: Tag, em: Int) {
   </g>
 }
 
-view Dimensions(wall: Wall, openings: [Opening], em: Int) {
+view Dimensions(wall: Wall, openings: [Opening], paper: Paper) {
   live stops = chain_stops(wall, openings)
 
   if not openings.is_empty() {
     for i in 1..@stops.size {
-      <Dimension from={@stops[i - 1]} to={@stops[i]} y={em * 5 / 2} em={em}/>
+      <Dimension from={@stops[i - 1]} to={@stops[i]} y={-paper.chain_line} em={paper.em}/>
     }
   }
-  <Dimension from={0} to={wall.length} y={em * 5} em={em}/>
-  <g transform="rotate(-90)"><Dimension from={0} to={wall.height} y={-2 * em} em={em}/></g>
+  <Dimension from={0} to={wall.length} y={-paper.length_line} em={paper.em}/>
+  <g transform="rotate(-90)">
+    <Dimension from={0} to={wall.height} y={paper.height_line} em={paper.em}/>
+  </g>
 }
 
 fn chain_stops(wall: Wall, openings: [Opening]) -> List<Int> {

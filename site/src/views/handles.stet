@@ -1,10 +1,10 @@
 // The shapes over a wall's drawing by which its fixtures are selected, moved and stretched.
 import ../gesture
 import ../rules/openings { misfit }
+import ../rules/paper { Paper }
 import ../rules/placing { Grip, kind_of }
 import ../rules/wall { Fixture, Wall }
 import ../state
-import ./elevation { Paper }
 import ./keys { edit_by_key }
 import ./pointers
 
@@ -24,11 +24,12 @@ fn extent(fixture: Fixture, paper: Paper) -> (Int, Int) {
   match fixture.shape {
     :door(head) => (0, head)
     :window(head, height) => (head - height, head)
-    :junction => (0, state.shown_wall.height + 3 * paper.em)
+    :junction => (0, paper.name_top)
   }
 }
 
-// A box over one fixture, which takes the focus and the pointer. It's red if the fixture has no room.
+// A box over one fixture, which takes the focus and the pointer. It's red if the fixture has no
+// room.
 view Handle(index: Int, fixture: Fixture, paper: Paper) {
   live kind = kind_of(fixture.shape)
   live (bottom, top) = extent(fixture, paper)
@@ -50,7 +51,7 @@ view Handle(index: Int, fixture: Fixture, paper: Paper) {
     aria-label="{@kind.label} {fixture.name}"
     on.focus={if state.selected != index { state.select(index) }}
     on.keydown={edit_by_key(index, event)}
-    on.pointerdown={pointers.grab(index, :whole, paper.width, event)}
+    on.pointerdown={pointers.grab(index, :whole, paper.edges.width(), event)}
     on.pointermove={pointers.follow(event)}
     // This keeps a finger from scrolling the page. `touch-action` can't, since Chromium ignores it
     // on the shapes in an SVG, and on the whole drawing it would stop all scrolling there.
@@ -58,7 +59,9 @@ view Handle(index: Int, fixture: Fixture, paper: Paper) {
   >
     <rect x={@x - @width / 2} y={-@top} width={@width} height={@top - @bottom}/>
     if @is_misfit {
-      <text x={@x} y={-@y - paper.em * 3 / 2} font-size={paper.em}>"{fixture.name} doesn't fit"</text>
+      <text x={@x} y={-@y - paper.em * 3 / 2} font-size={paper.em}>
+        "{fixture.name} doesn't fit"
+      </text>
     }
     if @has_knobs {
       <Knob index={index} grip={:left_side} x={fixture.left} y={@y} paper={paper}/>
@@ -78,7 +81,7 @@ view Knob(index: Int, grip: Grip, x: Int, y: Int, paper: Paper) {
     cx={x}
     cy={-y}
     r={paper.em * 3 / 5}
-    on.pointerdown={pointers.grab(index, grip, paper.width, event)}
+    on.pointerdown={pointers.grab(index, grip, paper.edges.width(), event)}
     // The empty handler makes the knob follow the pointer. Its moves bubble up to the handle.
     on.pointermove={}
   />

@@ -5,12 +5,13 @@ import ../rules/cutting { cutting_list }
 import ../rules/frame { Frame }
 import ../rules/job { Job }
 import ../rules/order { Order }
+import ../rules/paper { Paper }
 import ../rules/tags { Numbering }
 import ../rules/wall { Wall }
 import ../state
 import ./checks { Packings, Warnings }
 import ./cutting_table { CuttingTable }
-import ./elevation { Drawing, JoinKey, Lettering, Paper, Unshown }
+import ./elevation { Drawing, JoinKey, Lettering, Unshown, view_box }
 import ./saw_plan { SawPlan }
 import ./strips { Strips }
 import ./timber_order { Coverage, OrderTable }
@@ -44,15 +45,11 @@ view WallSheets(job: Job, wall: Wall) {
   live frame = Frame(wall, job.lintels)
   live lines = cutting_list(@frame.timbers)
   live paper = Paper(wall)
-  live numbering = Numbering(wall, @frame, @lines, @paper.em)
+  live numbering = Numbering(wall, @frame, @lines, @paper)
 
   <SiteSheet job={job} title="{wall.name}: cutting list">
     <Warnings wall={wall} lintels={job.lintels}/>
-    <svg
-      viewBox="{@paper.left} {@paper.top} {@paper.width} {@paper.height}"
-      role="img"
-      aria-label="Frame of {wall.name}"
-    >
+    <svg viewBox={view_box(@paper.edges)} role="img" aria-label="Frame of {wall.name}">
       <Drawing wall={wall} frame={@frame} shows_sheets={true}/>
       <Lettering openings={@frame.openings} tags={@numbering.tags} em={@paper.em}/>
     </svg>

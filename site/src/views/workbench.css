@@ -3,8 +3,8 @@
 .bench :global(.zoomable-buttons) { inset: 0.35rem 0.5rem auto auto; }
 .tools { --gap: 0.5rem 0.75rem; padding: 0.6rem 0.9rem; background: var(--card); border-bottom: 1px solid var(--border); }
 
-/* The zoom buttons get a band of their own. The top 2.5% of a drawing has no sizes or numbers in it,
-   so that counts towards the band. */
+/* The zoom buttons get a band of their own. A drawing's top two ems, which are 2.5% of its width,
+   have no sizes or numbers in them (rules/paper.stet), so they count towards the band. */
 .bench :global(#board) { margin-top: max(0px, 2.75rem - 2.5%); }
 
 @media (width < 40rem) {
