@@ -5,7 +5,7 @@ import ../rules/cutting { Cut }
 import ../rules/paper { Paper }
 import ../rules/tags { Numbering }
 import ../state
-import ./elevation { Drawing, Lettering, Unshown, view_box }
+import ./elevation { Elevation, Unshown }
 import ./handles { Handles }
 import ./pointers
 
@@ -23,23 +23,21 @@ pub view Board(shows_sheets: Bool, shows_numbers: Bool, lit: Cut? = none) {
     key={state.wall_index}
     on.touchmove={pointers.keep_pinch(event.handle)}
   >
-    <svg
+    <Elevation
+      wall={state.shown_wall}
+      frame={state.shown_frame}
+      tags={@numbering.tags}
+      shows_sheets={shows_sheets}
+      lit={lit}
       id="board"
-      viewBox={view_box(@paper.edges)}
+      class="board"
       role="group"
       aria-label="Wall frame"
       on.mount={pointers.listen(element)}
       on.pointerdown={state.select(none)}
     >
-      <Drawing
-        wall={state.shown_wall}
-        frame={state.shown_frame}
-        shows_sheets={shows_sheets}
-        lit={lit}
-      />
       <Handles wall={state.shown_wall} paper={@paper}/>
-      <Lettering openings={state.shown_frame.openings} tags={@numbering.tags} em={@paper.em}/>
-    </svg>
+    </Elevation>
   </Zoomable>
   <Unshown numbers={@numbering.unshown}/>
 }

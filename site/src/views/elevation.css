@@ -1,3 +1,4 @@
+.elevation { display: block; width: 100%; }
 rect, line, circle { vector-effect: non-scaling-stroke; }
 text { fill: var(--ink); text-anchor: middle; dominant-baseline: central; pointer-events: none; }
 .name { font-weight: 700; }

@@ -9,24 +9,43 @@ import ../rules/tags { Tag }
 import ../rules/timber { Timber }
 import ../rules/wall { Faces, Wall }
 
-pub fn view_box(area: Area) -> Text {
+// Its children go over the timbers and under the lettering. The note that goes with it, `Unshown`,
+// is drawn apart, so that the board can zoom the one without the other.
+pub view Elevation(
+  wall: Wall,
+  frame: Frame,
+  tags: [Tag],
+  shows_sheets: Bool = true,
+  lit: Cut? = none,
+  children: view() = view() {},
+  ...svg,
+) {
+  live paper = Paper(wall)
+
+  <svg class="elevation" viewBox={view_box(@paper.edges)} ...>
+    <Drawing wall={wall} frame={frame} paper={@paper} shows_sheets={shows_sheets} lit={lit}/>
+    children()
+    <Lettering openings={frame.openings} tags={tags} em={@paper.em}/>
+  </svg>
+}
+
+fn view_box(area: Area) -> Text {
   "{area.left} {-area.top} {area.width()} {area.top - area.bottom}"
 }
 
-pub view Drawing(wall: Wall, frame: Frame, shows_sheets: Bool, lit: Cut? = none) {
-  live paper = Paper(wall)
-  live em = @paper.em
+view Drawing(wall: Wall, frame: Frame, paper: Paper, shows_sheets: Bool, lit: Cut?) {
+  live em = paper.em
 
   <g class="drawing" font-size={@em}>
     for i, junction in frame.junctions key i {
       <rect
         class="adjoining"
         x={junction.left}
-        y={-@paper.overhang}
+        y={-paper.overhang}
         width={junction.width}
-        height={@paper.overhang}
+        height={paper.overhang}
       />
-      <Words label={junction_label(junction, @paper)} is_name={true}/>
+      <Words label={junction_label(junction, paper)} is_name={true}/>
     }
     for i, opening in frame.openings key i { <Hole opening={opening} em={@em}/> }
     for i, timber in frame.timbers key i { <Piece timber={timber} is_lit={lit == cut_of(timber)}/> }
@@ -36,17 +55,17 @@ pub view Drawing(wall: Wall, frame: Frame, shows_sheets: Bool, lit: Cut? = none)
           class="sheet-join join-{wall.faces_at(x).name}"
           x1={x}
           x2={x}
-          y1={-@paper.overhang}
+          y1={-paper.overhang}
           y2={@em / 2}
         />
       }
     }
-    <Dimensions wall={wall} openings={frame.openings} paper={@paper}/>
+    <Dimensions wall={wall} openings={frame.openings} paper={paper}/>
   </g>
 }
 
 // The lintels' sizes and the item numbers. These are drawn last, so that nothing covers them.
-pub view Lettering(openings: [Opening], tags: [Tag], em: Int) {
+view Lettering(openings: [Opening], tags: [Tag], em: Int) {
   <g class="lettering">
     for i, tag in tags key i {
       if tag.at != tag.target {

@@ -1,6 +1,6 @@
 .site-sheet { print-color-adjust: exact; min-width: 0; }
 .site-sheet + .site-sheet { break-before: page; }
-.site-sheet > svg { display: block; width: 100%; margin-bottom: 0.5rem; }
+.site-sheet > :global(.elevation) { margin-bottom: 0.5rem; }
 .site-sheet > :global(:is(.covers, .alert, .left-out)) { margin-bottom: 0.6rem; }
 header {
   display: flex;

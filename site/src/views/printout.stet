@@ -11,7 +11,7 @@ import ../rules/wall { Wall }
 import ../state
 import ./checks { Packings, Warnings }
 import ./cutting_table { CuttingTable }
-import ./elevation { Drawing, JoinKey, Lettering, Unshown, view_box }
+import ./elevation { Elevation, JoinKey, Unshown }
 import ./saw_plan { SawPlan }
 import ./strips { Strips }
 import ./timber_order { Coverage, OrderTable }
@@ -44,15 +44,17 @@ pub view Printout(on.close) {
 view WallSheets(job: Job, wall: Wall) {
   live frame = Frame(wall, job.lintels)
   live lines = cutting_list(@frame.timbers)
-  live paper = Paper(wall)
-  live numbering = Numbering(wall, @frame, @lines, @paper)
+  live numbering = Numbering(wall, @frame, @lines, Paper(wall))
 
   <SiteSheet job={job} title="{wall.name}: cutting list">
     <Warnings wall={wall} lintels={job.lintels}/>
-    <svg viewBox={view_box(@paper.edges)} role="img" aria-label="Frame of {wall.name}">
-      <Drawing wall={wall} frame={@frame} shows_sheets={true}/>
-      <Lettering openings={@frame.openings} tags={@numbering.tags} em={@paper.em}/>
-    </svg>
+    <Elevation
+      wall={wall}
+      frame={@frame}
+      tags={@numbering.tags}
+      role="img"
+      aria-label="Frame of {wall.name}"
+    />
     <Unshown numbers={@numbering.unshown}/>
     <JoinKey wall={wall}/>
     <Packings frame={@frame}/>
