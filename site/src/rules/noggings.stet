@@ -7,7 +7,7 @@ import ./uprights { wall_section }
 import ./wall { Fixture, NoggingSpacing, Wall }
 
 // A shorter piece would split when it was nailed.
-const shortest_piece = 30
+const shortest_nogging = 30
 
 const block_spacing = 900
 
@@ -67,7 +67,7 @@ pub fn noggings(wall: Wall, row: Row, openings: [Opening], junctions: [Fixture])
     }
 
     (left, right) = (row.posts[i - 1].right, row.posts[i].left)
-    if right - left < shortest_piece { continue }
+    if right - left < shortest_nogging { continue }
 
     is_junction = junctions.any(junction => junction.left < right and left < junction.right())
     timbers.append(pieces(wall, openings, Bay { left, right, is_junction, is_raised }))

@@ -11,11 +11,18 @@ import ./wall { Wall }
 // A join in the upper top plate is kept this far from any in the plate under it, if it can be.
 const lap = 1200
 
-const shortest_piece = 600
+// A piece of plate has to be longer than this.
+const longest_stub = 600
+
+// No join is nearer than this to the wall's right end.
+const shortest_last_piece = 1200
 
 // The bottom plate is cut out of a doorway, so a join any nearer would leave a jamb stud on a
 // scrap.
 const doorway_margin = 300
+
+// Each plate is joined by a rule of its own. The upper top plate has the joins of the one under it.
+type Layer = bottom | top | upper_top(joins_below: List<Int>)
 
 pub fn plates(wall: Wall, row: Row, openings: [Opening]) -> List<Timber> {
   proved require row.length == wall.length and row.is_spaced(wall.sizes.spacing)
@@ -43,14 +50,13 @@ pub fn plates(wall: Wall, row: Row, openings: [Opening]) -> List<Timber> {
     has_next_stud(row, wall.sizes.spacing, x)
   }
 
-  doorways = openings.filter(opening => not opening.is_window)
-  bottom_joins = choose_joins(wall, openings, centres, doorways, [])
-  top_joins = choose_joins(wall, openings, centres, [], [])
+  bottom_joins = choose_joins(wall, openings, centres, :bottom)
+  top_joins = choose_joins(wall, openings, centres, :top)
 
   bottom = plate(wall, :bottom_plate, 0, bottom_joins)
-  prove every x: Int { is_away(x, doorways) == not is_near_doorway(openings, x) }
+  prove every x: Int { is_away_from_doorways(x, openings) == not is_near_doorway(openings, x) }
   prove every it in bottom {
-    it.right == wall.length or avoids_doorways(wall, centres, doorways, it.left, it.right)
+    it.right == wall.length or avoids_doorways(wall, centres, openings, it.left, it.right)
   }
 
   prove every post in row.posts {
@@ -61,7 +67,7 @@ pub fn plates(wall: Wall, row: Row, openings: [Opening]) -> List<Timber> {
 
   var timbers = bottom + plate(wall, :top_plate, wall.stud_top(), top_joins)
   if wall.sizes.has_double_top_plate {
-    upper_joins = choose_joins(wall, openings, centres, [], top_joins)
+    upper_joins = choose_joins(wall, openings, centres, :upper_top(top_joins))
     timbers.append(plate(wall, :top_plate, wall.height - wall.sizes.plate, upper_joins))
   }
 
@@ -80,35 +86,34 @@ spec fn are_in_reach(wall: Wall, joins: [Int], end: Int) -> Bool {
 spec fn avoids_doorways(
   wall: Wall,
   centres: [Int],
-  doorways: [Opening],
+  openings: [Opening],
   start: Int,
   end: Int,
 ) -> Bool {
-  furthest = min(start + wall.sizes.longest_plate, wall.length - lap)
-  is_away(end, doorways)
+  furthest = min(start + wall.sizes.longest_plate, wall.length - shortest_last_piece)
+  is_away_from_doorways(end, openings)
     or (every x in centres {
-      if start + shortest_piece < x <= furthest { not is_away(x, doorways) }
+      if start + longest_stub < x <= furthest { not is_away_from_doorways(x, openings) }
     })
 }
 
-// Makes each piece as long as it can be, without leaving a stub at the end. But first, where it
-// can, it keeps away from `doorways`, laps `joins_below`, and stays out of openings.
+// Of the studs in reach, each join takes those that best meet its plate's own rule, then those that
+// are outside every opening if there are any, and then the furthest.
 fn choose_joins(
   wall: Wall,
   openings: [Opening],
   centres: [Int],
-  doorways: [Opening],
-  joins_below: [Int],
+  layer: Layer,
 ) -> List<Int> {
-  proved require every x in 0..wall.length - lap {
+  proved require every x in 0..wall.length - shortest_last_piece {
     any centre in centres { x < centre <= x + wall.sizes.spacing }
   }
 
-  proved require every join in joins_below { 0 < join < wall.length }
+  proved require if layer is :upper_top(below) { every join in below { 0 < join < wall.length } }
   claim are_in_reach(wall, result, wall.length)
   claim every join in result { 0 < join < wall.length }
   claim every i in 0..result.size {
-    avoids_doorways(wall, centres, doorways, result.get(i - 1) else 0, result[i])
+    if layer is :bottom { avoids_doorways(wall, centres, openings, result.get(i - 1) else 0, result[i]) }
   }
 
   var joins = List<Int>(), start = 0
@@ -119,14 +124,14 @@ fn choose_joins(
     }
 
     invariant every i in 0..joins.size {
-      avoids_doorways(wall, centres, doorways, joins.get(i - 1) else 0, joins[i])
+      if layer is :bottom { avoids_doorways(wall, centres, openings, joins.get(i - 1) else 0, joins[i]) }
     }
 
-    furthest = min(start + wall.sizes.longest_plate, wall.length - lap)
-    prove any centre in centres { start + shortest_piece < centre <= furthest }
-    in_reach = centres.filter(x => start + shortest_piece < x <= furthest)
+    furthest = min(start + wall.sizes.longest_plate, wall.length - shortest_last_piece)
+    prove any centre in centres { start + longest_stub < centre <= furthest }
+    in_reach = centres.filter(x => start + longest_stub < x <= furthest)
     start = in_reach.max_by(
-      x => (is_away(x, doorways), lap_at(x, joins_below), is_clear(x, openings), x)
+      x => (layer.merit(x, openings), is_outside_openings(x, openings), x)
     ) else panic("a plate always spans a bay")
     joins.push(start)
   }
@@ -134,14 +139,24 @@ fn choose_joins(
   joins
 }
 
-fn is_away(x: Int, doorways: [Opening]) -> Bool {
-  doorways.all(door => x <= door.left - doorway_margin or door.right + doorway_margin <= x)
+// How well a join at `x` meets the plate's own rule. More is better.
+fn Layer.merit(self, x: Int, openings: [Opening]) -> Int {
+  match self {
+    :bottom => if is_away_from_doorways(x, openings) { 1 } else { 0 }
+    :top => 0
+    :upper_top(joins_below) => lap_at(x, joins_below)
+  }
 }
 
-fn is_clear(x: Int, openings: [Opening]) -> Bool {
+fn is_away_from_doorways(x: Int, openings: [Opening]) -> Bool {
+  openings.all(it => it.is_window or x <= it.left - doorway_margin or it.right + doorway_margin <= x)
+}
+
+fn is_outside_openings(x: Int, openings: [Opening]) -> Bool {
   not openings.any(opening => opening.left <= x < opening.right)
 }
 
+// How far `x` is from the nearest join below. More than a full lap is no better.
 fn lap_at(x: Int, joins_below: [Int]) -> Int {
   min(joins_below.map(join => (join - x).abs()).min() else lap, lap)
 }

@@ -84,6 +84,8 @@ spec fn is_whole(wall: Wall, timbers: [Timber], openings: [Opening], post: Post)
   }
 }
 
+// What `Frame.new` has to know of each piece of studwork. Its claim about a bottom plate's joins is
+// over all of a frame's timbers, so it has to know that none of these is a bottom plate.
 spec fn is_accounted_for(wall: Wall, openings: [Opening], timber: Timber) -> Bool {
   is_between_ends(wall, timber)
     and timber.role != :bottom_plate
