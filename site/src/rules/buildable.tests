@@ -156,28 +156,38 @@ fn is_away_from_doors(frame: Frame, x: Int) -> Bool {
   frame.openings.all(hole => hole.is_window or hole.left - x >= 300 or x - hole.right >= 300)
 }
 
-test "plates are joined on studs, and lapped and clear of openings if they can be" (
-  sketch: Sketch,
-) {
-  wall = sketch.wall()
-  frame = Frame(wall, sketch.lintels())
+// Keeps the choices that pass, unless that would leave none.
+fn preferring(choices: [Int], passes: fn(Int) -> Bool) -> List<Int> {
+  if choices.any(passes) { choices.filter(passes) } else { choices }
+}
+
+// Each join is where a builder who followed README.md would put it, given the join before it.
+fn expect_joined_by_hand(wall: Wall, lintels: [Lintel]) {
+  frame = Frame(wall, lintels)
   studs = frame.row.posts.filter(post => post.right - post.left == wall.sizes.stud)
   middles = studs.map(post => (post.left + post.right) / 2)
   plates = frame.timbers.filter(it => it.role is :top_plate | :bottom_plate)
   for piece in plates.filter(it => it.right < wall.length) {
     // These are the joins that the timber reaches, and that leave no stub on either side.
     furthest = min(piece.left + wall.sizes.longest_plate, wall.length - 1200)
-    possible = middles.filter(x => piece.left + 600 < x <= furthest)
-    expect possible.has(piece.right)
+    var choices = middles.filter(x => piece.left + 600 < x <= furthest)
+    if piece.role == :bottom_plate {
+      choices = preferring(choices, x => is_away_from_doors(frame, x))
+    }
 
     joins_under = plates.filter(it => it.top == piece.bottom and it.left > 0).map(it => it.left)
-    away = possible.filter(x => is_away_from_doors(frame, x))
-    allowed = if piece.role == :bottom_plate and not away.is_empty() { away } else { possible }
-    lapped = allowed.filter(x => joins_under.all(join => (join - x).abs() >= 1200))
-    clear = lapped.filter(x => not frame.openings.any(hole => hole.left <= x < hole.right))
-    expect lapped.is_empty() or lapped.has(piece.right)
-    expect clear.is_empty() or clear.has(piece.right)
+    best_lap = choices.filter_map(x => joins_under.map(join => (join - x).abs()).min()).max()
+    if best_lap is some(lap) {
+      choices.retain(x => joins_under.all(join => (join - x).abs() >= min(lap, 1200)))
+    }
+
+    choices = preferring(choices, x => not frame.openings.any(hole => hole.left <= x < hole.right))
+    expect piece.right == choices.max()
   }
+}
+
+test "each join in a crowded wall's plates is on the furthest stud that's best" (sketch: Sketch) {
+  expect_joined_by_hand(sketch.wall(), sketch.lintels())
 }
 
 // A sketch seldom has a door near a join, so this is a long wall that has openings all along it.
@@ -185,7 +195,7 @@ type Stretch = Int where 250 <= it <= 2400
 type ShortPlate = Int where 3000 <= it <= 6000
 data Bay { gap: Stretch, width: Stretch, is_door: Bool }
 
-test "each join is on the furthest stud that's best, and the bottom plate's keep away from doors" (
+test "that's so on a long wall, where the bottom plate's joins have doors to keep away from" (
   bays: [Bay; 12],
   sizes: Sizes,
   longest_plate: ShortPlate,
@@ -196,19 +206,5 @@ test "each join is on the furthest stud that's best, and the bottom plate's keep
     wall.fixtures.push(if bay.is_door { door(left, bay.width) } else { window(left, bay.width) })
   }
 
-  frame = Frame(wall, two_lintels)
-  studs = frame.row.posts.filter(post => post.right - post.left == wall.sizes.stud)
-  middles = studs.map(post => (post.left + post.right) / 2)
-  plates = frame.timbers.filter(
-    it => it.role == :bottom_plate
-      or (it.role == :top_plate and it.bottom == between_plates(wall).1)
-  )
-  for piece in plates.filter(it => it.right < wall.length) {
-    furthest = min(piece.left + wall.sizes.longest_plate, wall.length - 1200)
-    var choices = middles.filter(x => piece.left + 600 < x <= furthest)
-    away = choices.filter(x => is_away_from_doors(frame, x))
-    if piece.role == :bottom_plate and not away.is_empty() { choices = away }
-    clear = choices.filter(x => not frame.openings.any(hole => hole.left <= x < hole.right))
-    expect piece.right == (clear.max() else choices.max() else panic("a stud is always in reach"))
-  }
+  expect_joined_by_hand(wall, two_lintels)
 }
