@@ -54,6 +54,14 @@ test "pointing at a line lights up its timbers" {
   expect tab.count(css(".lit")) == 0
 }
 
+test "that's so when the list is sorted another way" {
+  tab = open_tab("/")
+  tab.click("Cut to")
+  expect rows(tab)[0].starts_with("22|")
+  tab.hover(css(".cutting b", text: "2055"))
+  expect tab.count(css(".lit")) == 6 and tab.count(css(".jamb.lit")) == 6
+}
+
 test "a lintel that the table doesn't cover is listed with no size" {
   tab = open_tab("/")
   enter(tab, "Timber depth", "70")

@@ -2,6 +2,7 @@
 import fields
 import extra/data_table
 import ../rules/cutting { Cut, Line, no_size, totals }
+import ./tables { PrintableTable }
 
 data Item { number: Int, part: Text, section: Text, length: Int, quantity: Int }
 pub Item is fields.Fields
@@ -35,21 +36,7 @@ pub view CuttingTable(lines: [Line], label: Str, on.point: Cut?) {
   live table = data_table.table(@items, it => "{it.number}", @columns, is_paged: false)
 
   <div class="cutting">
-    <data_table.Table table={@table} label={label} cards={false} on.pointerleave={on.point(none)}>
-      // The table's own body draws only the rows in view, and a printout has to have them all.
-      view body() {
-        for index, position in @table.positions key index {
-          row = @table.row_at(position) else continue
-          <data_table.TableRow
-            table={@table}
-            index={index}
-            row={row}
-            cell={Cell}
-            on.pointerenter={on.point(lines[position].cut)}
-          />
-        }
-      }
-    </data_table.Table>
+    <PrintableTable table={@table} label={label} cell={Cell} on.point={on.point(value.map(item => lines[item.number - 1].cut))}/>
     <div class="totals">
       <h3>"Timber in this list"</h3>
       <ul>

@@ -1,17 +1,10 @@
 // The engineer's lintel table, which every wall in the job shares.
-import fields
 import icons { Icon }
 import extra/data_table
 import ../rules/lintels { Jambs, Lintel, Side, Span }
 import ../state
 import ./number_field { NumberField }
-
-data Entry { index: Int }
-pub Entry is fields.Fields
-
-fn column(field: Str, label: Str) -> data_table.Column {
-  data_table.column(field, label, sortable: false, has_data: false)
-}
+import ./tables { Entry, column }
 
 pub view LintelTable() {
   live columns = [
@@ -22,7 +15,7 @@ pub view LintelTable() {
     column("jambs", "Jambs each side"),
     column("remove", "Remove"),
   ]
-  live entries = List.filled_by(state.current_job.lintels.size, index => Entry { index })
+  live entries = tables.entries(state.current_job.lintels.size)
   live table = data_table.table(@entries, it => "{it.index}", @columns, is_paged: false)
 
   <div class="stack">

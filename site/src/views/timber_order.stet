@@ -1,5 +1,4 @@
 // What to buy for the ticked walls, and what can't be bought. The tab and the printout share these.
-import fields
 import extra/data_table
 import ../rules/job { Job }
 import ../rules/order { Order, tally }
@@ -7,6 +6,7 @@ import ../rules/pieces { Piece }
 import ../rules/timber { Section }
 import ./checks { NamedWarnings }
 import ./cutting_table { metres }
+import ./tables { PrintableTable, column }
 
 // Says which walls the order covers, and all that stands between it and those walls.
 pub view Coverage(job: Job, order: Order) {
@@ -49,13 +49,6 @@ fn reason(job: Job, piece: Piece) -> Text {
   "{too_long} Lower this wall's \"Longest plate\", or add a longer stock length."
 }
 
-data Entry { index: Int }
-pub Entry is fields.Fields
-
-fn column(field: Str, label: Str, numeric: Bool = false) -> data_table.Column {
-  data_table.column(field, label, sortable: false, numeric: numeric, has_data: false)
-}
-
 pub view OrderTable(order: Order) {
   live columns = [
     column("size", "Size"),
@@ -63,24 +56,18 @@ pub view OrderTable(order: Order) {
     column("metres", "Metres", numeric: true),
   ]
   live bought = order.sizes.filter(size => not order.to_buy(size).is_empty())
-  live entries = List.filled_by(@bought.size, index => Entry { index })
+  live entries = tables.entries(@bought.size)
   live table = data_table.table(@entries, it => "{it.index}", @columns, is_paged: false)
 
   if @bought.is_empty() { return }
 
   <div class="order">
-    <data_table.Table table={@table} label="Timber to buy" cards={false}>
-      // The table's own body draws only the rows in view, and a printout has to have them all.
-      view body() {
-        for index, position in @table.positions key index {
-          row = @table.row_at(position) else continue
-          size = @bought.get(position) else continue
-          <data_table.TableRow table={@table} index={index} row={row}>
-            view cell(_, field) { <Cell order={order} size={size} field={field}/> }
-          </data_table.TableRow>
-        }
+    <PrintableTable table={@table} label="Timber to buy">
+      view cell(entry, field) {
+        size = @bought.get(entry.index) else return
+        <Cell order={order} size={size} field={field}/>
       }
-    </data_table.Table>
+    </PrintableTable>
   </div>
 }
 
