@@ -54,7 +54,10 @@ pub fn plates(wall: Wall, row: Row, openings: [Opening]) -> List<Timber> {
   top_joins = choose_joins(wall, openings, centres, :top)
 
   bottom = plate(wall, :bottom_plate, 0, bottom_joins)
-  prove every x: Int { is_away_from_doorways(x, openings) == not is_near_doorway(openings, x) }
+  prove every x: Int {
+    is_away_from_doorways(x, openings) == not is_near_doorway(openings, x)
+  }
+
   prove every it in bottom {
     it.right == wall.length or avoids_doorways(wall, centres, openings, it.left, it.right)
   }
@@ -99,21 +102,21 @@ spec fn avoids_doorways(
 
 // Of the studs in reach, each join takes those that best meet its plate's own rule, then those that
 // are outside every opening if there are any, and then the furthest.
-fn choose_joins(
-  wall: Wall,
-  openings: [Opening],
-  centres: [Int],
-  layer: Layer,
-) -> List<Int> {
+fn choose_joins(wall: Wall, openings: [Opening], centres: [Int], layer: Layer) -> List<Int> {
   proved require every x in 0..wall.length - shortest_last_piece {
     any centre in centres { x < centre <= x + wall.sizes.spacing }
   }
 
-  proved require if layer is :upper_top(below) { every join in below { 0 < join < wall.length } }
+  proved require if layer is :upper_top(below) {
+    every join in below { 0 < join < wall.length }
+  }
+
   claim are_in_reach(wall, result, wall.length)
   claim every join in result { 0 < join < wall.length }
   claim every i in 0..result.size {
-    if layer is :bottom { avoids_doorways(wall, centres, openings, result.get(i - 1) else 0, result[i]) }
+    if layer is :bottom {
+      avoids_doorways(wall, centres, openings, result.get(i - 1) else 0, result[i])
+    }
   }
 
   var joins = List<Int>(), start = 0
@@ -124,15 +127,16 @@ fn choose_joins(
     }
 
     invariant every i in 0..joins.size {
-      if layer is :bottom { avoids_doorways(wall, centres, openings, joins.get(i - 1) else 0, joins[i]) }
+      if layer is :bottom {
+        avoids_doorways(wall, centres, openings, joins.get(i - 1) else 0, joins[i])
+      }
     }
 
     furthest = min(start + wall.sizes.longest_plate, wall.length - shortest_last_piece)
     prove any centre in centres { start + longest_stub < centre <= furthest }
     in_reach = centres.filter(x => start + longest_stub < x <= furthest)
-    start = in_reach.max_by(
-      x => (layer.merit(x, openings), is_outside_openings(x, openings), x)
-    ) else panic("a plate always spans a bay")
+    start = in_reach.max_by(x => (layer.merit(x, openings), is_outside_openings(x, openings), x))
+      else panic("a plate always spans a bay")
     joins.push(start)
   }
 
@@ -149,7 +153,9 @@ fn Layer.merit(self, x: Int, openings: [Opening]) -> Int {
 }
 
 fn is_away_from_doorways(x: Int, openings: [Opening]) -> Bool {
-  openings.all(it => it.is_window or x <= it.left - doorway_margin or it.right + doorway_margin <= x)
+  openings.all(
+    it => it.is_window or x <= it.left - doorway_margin or it.right + doorway_margin <= x
+  )
 }
 
 fn is_outside_openings(x: Int, openings: [Opening]) -> Bool {

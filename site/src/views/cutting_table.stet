@@ -36,7 +36,12 @@ pub view CuttingTable(lines: [Line], label: Str, on.point: Cut?) {
   live table = data_table.table(@items, it => "{it.number}", @columns, is_paged: false)
 
   <div class="cutting">
-    <PrintableTable table={@table} label={label} cell={Cell} on.point={on.point(value.map(item => lines[item.number - 1].cut))}/>
+    <PrintableTable
+      table={@table}
+      label={label}
+      cell={Cell}
+      on.point={on.point(value.map(item => lines[item.number - 1].cut))}
+    />
     <div class="totals">
       <h3>"Timber in this list"</h3>
       <ul>
