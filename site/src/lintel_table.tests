@@ -94,3 +94,18 @@ test "a low wall with deep lintels refuses a window, but can be lowered once it 
   expect tab.count(css(`.hole[x="1190"][y="-2070"][width="1210"]`)) == 1
   expect chain(tab) == "1190 1210 1200 3600 2400" and tab.count(css(".warnings p")) == 0
 }
+
+test "a new row's fields have the limits that a row in the table is held to" {
+  (field, cell, least, most) = each(
+    ("Span", "Row 1 span", 100, 20_000),
+    ("Lintel depth", "Row 1 depth", 20, 1000),
+    ("Lintel thickness", "Row 1 thickness", 20, 1000),
+    ("Jambs", "Row 1 jambs", 1, 4),
+  )
+
+  tab = open_tab("/")
+  tab.click("Lintel table")
+  expect tab.attribute(field, "min") == "{least}" and tab.attribute(field, "max") == "{most}"
+  enter(tab, cell, "{most + 1}")
+  expect tab.has_text(css(".toast"), "{cell} wasn't changed. Enter {least} to {most}")
+}

@@ -3,7 +3,7 @@ import icons { Icon }
 import extra/data_table
 import ../rules/lintels { Jambs, Lintel, Side, Span }
 import ../state
-import ./number_field { NumberField }
+import ./number_field { NumberField, least, most }
 import ./tables { Entry, column }
 
 pub view LintelTable() {
@@ -116,15 +116,22 @@ view NewRow() {
   }
 
   <form on.submit={add()}>
-    <label>"Span" <input type="number" required min="100" max="20000" value={edit @span}/></label>
     <label>
-      "Lintel depth" <input type="number" required min="20" max="1000" value={edit @depth}/>
+      "Span" <input type="number" required min={least<Span>} max={most<Span>} value={edit @span}/>
     </label>
     <label>
-      "Lintel thickness" <input type="number" required min="20" max="1000" value={edit @thickness}/>
+      "Lintel depth"
+      <input type="number" required min={least<Side>} max={most<Side>} value={edit @depth}/>
+    </label>
+    <label>
+      "Lintel thickness"
+      <input type="number" required min={least<Side>} max={most<Side>} value={edit @thickness}/>
     </label>
     <label>"Lintel grade" <input maxlength="20" value={edit @grade}/></label>
-    <label>"Jambs" <input type="number" required min="1" max="4" value={edit @jambs}/></label>
+    <label>
+      "Jambs"
+      <input type="number" required min={least<Jambs>} max={most<Jambs>} value={edit @jambs}/>
+    </label>
     <button><Icon name={icons.plus}/>"Add row"</button>
   </form>
 }

@@ -31,3 +31,16 @@ pub view Millimetres<T: Json + Copy + Owned>(label: Str, amount: T, on.enter: T)
     </span>
   </label>
 }
+
+// A type's limits, for a field that the browser checks. A type that has a message of its own
+// doesn't tell its range, so these count up from 0 to find it. That's done once, when the page is
+// built.
+pub const least<T: Json + Owned>: Int = first_from<T>(0, is_valid: true)
+pub const most<T: Json + Owned>: Int = first_from<T>(least<T>, is_valid: false) - 1
+
+fn first_from<T: Json + Owned>(start: Int, is_valid: Bool) -> Int {
+  var number = start
+  while (json.try_decode<T>("{number}") is not none) != is_valid { number += 1 }
+
+  number
+}
