@@ -60,8 +60,9 @@ spec fn Line.millimetres_of(self, section: Section) -> Int {
   if not is_packer and @cut.section == section { @cut.length * @quantity } else { 0 }
 }
 
-// The millimetres of each size that the lines add up to. A packer is ripped from an offcut or a
-// spare stud, so it isn't a size to buy.
+// The millimetres of each size that the lines add up to. Upright and flat packers are left out,
+// since each is as thick as its gap and isn't a size that's sold. The timber order doesn't use
+// this, and does buy the timber that they're ripped from.
 pub fn totals(lines: [Line]) -> Map<Section, Int> {
   claim every section: Section {
     (result.get(section) else 0) == lines.sum(line => line.millimetres_of(section))

@@ -3,7 +3,6 @@ import ./openings { Opening }
 import ./posts { Row }
 import ./promises { has_entered_size, is_between_ends, under_top_plates }
 import ./timber { Timber }
-import ./uprights { wall_section }
 import ./wall { Fixture, NoggingSpacing, Wall }
 
 // A shorter piece would split when it was nailed.
@@ -103,7 +102,7 @@ fn pieces(wall: Wall, openings: [Opening], bay: Bay) -> List<Timber> {
     bottom = bottom_at(wall, opening, level, bay.is_raised) else continue
     timbers.push(Timber {
       role: if bay.is_junction { :block } else { :nogging },
-      section: wall_section(wall, wall.sizes.stud),
+      section: wall.section(wall.sizes.stud),
       left: bay.left,
       right: bay.right,
       bottom,

@@ -5,7 +5,6 @@ import ./promises {
   has_entered_size, is_between_ends, is_near_doorway, is_plate_level, leaves_a_scrap,
 }
 import ./timber { Role, Timber }
-import ./uprights { wall_section }
 import ./wall { Wall }
 
 // A join in the upper top plate is kept this far from any in the plate under it, if it can be.
@@ -202,12 +201,5 @@ fn plate(wall: Wall, role: Role, bottom: Int, joins: [Int]) -> List<Timber> {
 
 fn piece(wall: Wall, role: Role, bottom: Int, left: Int, right: Int) -> Timber {
   thickness = wall.sizes.plate
-  Timber {
-    role,
-    section: wall_section(wall, thickness),
-    left,
-    right,
-    bottom,
-    top: bottom + thickness,
-  }
+  Timber { role, section: wall.section(thickness), left, right, bottom, top: bottom + thickness }
 }

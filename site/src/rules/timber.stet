@@ -24,6 +24,12 @@ pub Section is Json
 
 pub fn Section.text(self) -> Text { "{@depth} × {@thickness} {@grade}".trim() }
 
+// Rounds up, since this is a length to buy.
+pub fn metres(millimetres: Int) -> Text {
+  tenths = millimetres.ceil_div(100)
+  "{tenths / 10}.{tenths % 10} m"
+}
+
 // Only a lintel that the table doesn't cover has no section.
 pub data Timber { role: Role, section: Section?, left: Int, right: Int, bottom: Int, top: Int }
 

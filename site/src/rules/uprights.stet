@@ -14,10 +14,6 @@ table full_height_role(purpose: Purpose) -> Role {
   :junction => :junction_stud
 }
 
-pub fn wall_section(wall: Wall, thickness: Int) -> Section {
-  Section { depth: wall.sizes.depth, thickness, grade: wall.sizes.grade }
-}
-
 pub fn lintel(opening: Opening) -> Timber {
   Timber {
     role: :lintel,
@@ -36,7 +32,7 @@ pub fn lintel(opening: Opening) -> Timber {
 fn sill(wall: Wall, opening: Opening) -> Timber {
   Timber {
     role: :sill,
-    section: wall_section(wall, wall.sizes.stud),
+    section: wall.section(wall.sizes.stud),
     left: opening.left,
     right: opening.right,
     bottom: opening.sill - wall.sizes.stud,
@@ -56,7 +52,7 @@ fn flat_packer(wall: Wall, beam: Timber) -> Timber? {
   }
 
   if top <= bottom or has_room_for_studs(wall, bottom, top) { return none }
-  Timber { ..beam, role: :flat_packer, section: wall_section(wall, top - bottom), bottom, top }
+  Timber { ..beam, role: :flat_packer, section: wall.section(top - bottom), bottom, top }
 }
 
 spec fn covers_with_packer(wall: Wall, beam: Timber, x: Int, y: Int) -> Bool {
@@ -190,7 +186,7 @@ fn pieces(wall: Wall, openings: [Opening], post: Post) -> List<Timber> {
 fn piece(wall: Wall, post: Post, role: Role, bottom: Int, top: Int) -> Timber {
   Timber {
     role: if post.width() < wall.sizes.stud { :packer } else { role },
-    section: wall_section(wall, post.width()),
+    section: wall.section(post.width()),
     left: post.left,
     right: post.right,
     bottom,

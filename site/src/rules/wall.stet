@@ -1,6 +1,7 @@
 // A wall as its builder describes it. Every measurement is in whole millimetres, along from the
 // wall's left end or up from the underside of its bottom plate.
 import json { Json }
+import ./timber { Section }
 
 pub type Length = Int where 200 <= it <= 20_000, "Enter 200 to 20000 mm."
 pub type Height = Int where 300 <= it <= 6000, "Enter 300 to 6000 mm."
@@ -47,6 +48,8 @@ pub data Wall {
   length: Length,
   height: Height,
   sizes: Sizes = Sizes {},
+  // The first face's sheets are two fields and not a `Sheets`, since saved jobs have them by these
+  // names, and would otherwise lose them. `first_sheets` puts the two together.
   sheet_width: SheetWidth = 1200,
   sheet_start: Position = 0,
   // This is none unless the builder says that the other face is different.
@@ -66,6 +69,11 @@ pub fn Wall.stud_bottom(self) -> Int { @sizes.plate }
 // The underside of the top plates, where the studs end.
 pub fn Wall.stud_top(self) -> Int {
   @height - if @sizes.has_double_top_plate { 2 * @sizes.plate } else { @sizes.plate }
+}
+
+// The wall's own timber, at this thickness.
+pub fn Wall.section(self, thickness: Int) -> Section {
+  Section { depth: @sizes.depth, thickness, grade: @sizes.grade }
 }
 
 pub fn Wall.first_sheets(self) -> Sheets { Sheets { width: @sheet_width, start: @sheet_start } }

@@ -2,6 +2,7 @@
 import fields
 import extra/data_table
 import ../rules/cutting { Cut, Line, no_size, totals }
+import ../rules/timber { metres }
 import ./tables { PrintableTable }
 
 data Item { number: Int, part: Text, section: Text, length: Int, quantity: Int }
@@ -15,12 +16,6 @@ fn item_for(index: Int, line: Line) -> Item {
     length: line.cut.length,
     quantity: line.quantity,
   }
-}
-
-// Rounds up, since this is a length to buy.
-pub fn metres(millimetres: Int) -> Text {
-  tenths = millimetres.ceil_div(100)
-  "{tenths / 10}.{tenths % 10} m"
 }
 
 // `on.point` gives the cut whose line the pointer is on.

@@ -3,9 +3,8 @@ import extra/data_table
 import ../rules/job { Job }
 import ../rules/order { Order, tally }
 import ../rules/pieces { Piece }
-import ../rules/timber { Section }
+import ../rules/timber { Section, metres }
 import ./checks { NamedWarnings }
-import ./cutting_table { metres }
 import ./tables { PrintableTable, column }
 
 // Says which walls the order covers, and all that stands between it and those walls.
