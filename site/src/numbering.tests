@@ -7,7 +7,7 @@ import ./rules/job { Job }
 import ./rules/lintels { Lintel }
 import ./rules/sketches { Sketch }
 import ./rules/wall { Fixture, Wall }
-import ./steps { enter, is_within, open_job, rows }
+import ./steps { enter, is_within, open_job, point, rows }
 
 with test_tabs
 
@@ -135,9 +135,9 @@ test "a dot can be pressed through the size that's over it" {
   enter(tab, "Length", "12000")
   tab.click("Item numbers")
   tab.click("Select W1")
-  tab.point_at(css("#board"), 1535.0, -2170.0)
+  point(tab, 1535.0, 2170.0)
   tab.pointer_down()
-  tab.point_at(css("#board"), 1535.0, -1970.0)
+  point(tab, 1535.0, 1970.0)
   tab.pointer_up()
   expect tab.value("Head height") == "1900" and tab.value("Opening height") == "1000"
 }

@@ -12,6 +12,19 @@ pub fn open_job(job: Job) -> BrowserTab {
   tab
 }
 
+pub fn open_touch_screen(width: Int = 1280) -> BrowserTab {
+  tab = open_blank_tab()
+  tab.add_touch_screen()
+  tab.resize(width, 800)
+  tab.visit("/")
+  tab
+}
+
+pub fn open_phone() -> BrowserTab { open_touch_screen(width: 390) }
+
+// Points the mouse at a place on the wall, in millimetres along and up.
+pub fn point(tab: BrowserTab, x: F64, y: F64) { tab.point_at(css("#board"), x, -y) }
+
 // It allows for the browser's rounding.
 pub fn is_within(inner: BoundingBox, outer: BoundingBox) -> Bool {
   outer.x - 1.0 <= inner.x
@@ -69,6 +82,11 @@ pub fn join_at(x: Int, faces: Str) -> Text { ".join-{faces}[x1=\"{x}\"][x2=\"{x}
 
 // The drawing's dimensions: the distances between openings, then the wall's length and height.
 pub fn chain(tab: BrowserTab) -> Text { tab.texts(css("#board .dimension text")).join(" ") }
+
+// Whether the example's first wall is drawn as it starts, with nothing to undo.
+pub fn is_untouched(tab: BrowserTab) -> Bool {
+  chain(tab) == "780 1510 1550 890 1270 6000 2700" and tab.is_disabled("Undo")
+}
 
 // Each row of the cutting lists that `selector` finds, with a bar between its cells.
 pub fn rows(tab: BrowserTab, selector: Str = ".lists") -> List<Text> {

@@ -1,10 +1,8 @@
-// Unsteady and two-fingered touches on a phone, which mustn't change the job.
-import test_tabs { BrowserTab, css, open_blank_tab, wait }
-import ./steps { chain }
+// What fingers do on the drawing: drags, taps that slip, and pinches.
+import test_tabs { BrowserTab, css, wait }
+import ./steps { chain, is_untouched, open_phone, open_touch_screen, point, rows }
 
 with test_tabs
-
-const untouched = "780 1510 1550 890 1270 6000 2700"
 
 // Places on the example's first wall, in millimetres along and up.
 const on_window = (1200.0, 1500.0)
@@ -26,14 +24,6 @@ const grips: List<((F64, F64), Text)> = [
 // A finger that's down, and where it landed on the page, in pixels.
 data Finger { number: Int, x: F64, y: F64 }
 
-fn open_phone() -> BrowserTab {
-  tab = open_blank_tab()
-  tab.add_touch_screen()
-  tab.resize(390, 800)
-  tab.visit("/")
-  tab
-}
-
 fn land(tab: BrowserTab, place: (F64, F64), number: Int = 1) -> Finger {
   (plate, body) = (tab.bounding_box(css("#board .bottom_plate")), tab.bounding_box(css("body")))
   scale = plate.width / 6000.0
@@ -54,7 +44,90 @@ fn touch(tab: BrowserTab, place: (F64, F64), right: F64, down: F64) {
   wait(1s)  // A second touch any sooner would be a double tap.
 }
 
-fn is_untouched(tab: BrowserTab) -> Bool { chain(tab) == untouched and tab.is_disabled("Undo") }
+test "a finger drags a window when the wall isn't zoomed" {
+  tab = open_touch_screen()
+  tab.finger_down(css("#board"), 1500.0, -1500.0)
+  tab.finger_move(css("#board"), 1800.0, -1500.0)
+  tab.finger_up()
+  expect chain(tab) == "1080 1510 1250 890 1270 6000 2700"
+}
+
+test "a finger moves each handle and knob just as the mouse does" {
+  set_time_limit(2m)
+  tab = open_touch_screen()
+  for (place, _) in grips {
+    (x, y) = place
+    tab.click("Select W1")
+    point(tab, x, y)
+    tab.pointer_down()
+    point(tab, x - 300.0, y - 300.0)
+    tab.pointer_up()
+    by_mouse = rows(tab)
+    tab.click("Undo")
+
+    tab.click("Select W1")
+    tab.finger_down(css("#board"), x, -y)
+    tab.finger_move(css("#board"), x - 300.0, 300.0 - y)
+    tab.finger_up()
+    expect (x, y, rows(tab)) == (x, y, by_mouse)
+    tab.click("Undo")
+  }
+}
+
+test "a finger drags a door, and it stays under the finger when the wall is zoomed" {
+  tab = open_touch_screen()
+  tab.click("Zoom in")
+  wait(1s)
+  tab.finger_down(css("#board"), 4000.0, -1200.0)
+  tab.finger_move(css("#board"), 4100.0, -1200.0)
+  tab.finger_move(css("#board"), 4300.0, -1200.0)
+  tab.finger_up()
+  tab.reload()
+  expect chain(tab) == "780 1510 1850 890 970 6000 2700"
+}
+
+test "a width that's typed is kept when a finger touches the next door" {
+  tab = open_touch_screen()
+  tab.tap("Select W1")
+  tab.type("Opening width", "1000")
+  tab.finger_down(css("#board"), 4200.0, -1500.0)
+  tab.finger_up()
+  expect chain(tab) == "780 1000 2060 890 1270 6000 2700" and tab.value("Opening width") == "890"
+}
+
+// Types in a field with W1 selected, then touches the wall at `x` and slides the finger along. It
+// returns the dimensions and the cutting list that this gives, and then undoes it.
+fn touch_after_typing(
+  tab: BrowserTab,
+  field: Str,
+  presses_enter: Bool,
+  x: F64,
+  slide: F64,
+) -> Text {
+  tab.click("Select W1")
+  tab.type(field, "1000")
+  if presses_enter { tab.press("enter") }
+  tab.finger_down(css("#board"), x, -1800.0)
+  tab.finger_move(css("#board"), x + slide, -1800.0)
+  tab.finger_up()
+  wait(1s)  // A second touch any sooner would be a double tap, and would zoom in.
+  outcome = "{chain(tab)} {rows(tab).join(" ")}"
+  while not tab.is_disabled("Undo") { tab.click("Undo") }
+
+  outcome
+}
+
+test "wherever a finger lands or drags, it's as if Enter had been pressed first" {
+  set_time_limit(3m)
+  tab = open_touch_screen()
+  for field in ["From left end", "Opening height", "Stud spacing"] {
+    // The finger drags W1 itself and a door, and touches an adjoining wall and the bare frame.
+    for (x, slide) in [(1200.0, 200.0), (4200.0, 200.0), (3235.0, 0.0), (5600.0, 0.0)] {
+      entered = touch_after_typing(tab, field, true, x, slide)
+      expect (field, x, touch_after_typing(tab, field, false, x, slide)) == (field, x, entered)
+    }
+  }
+}
 
 test "a tap that slips only selects a window, and a longer slide drags it" {
   set_time_limit(2m)
@@ -103,15 +176,6 @@ test "whatever a finger lands on, it only selects until it's been more than 10 p
     expect (place, tab.is_disabled("Undo")) == (place, false)
     tab.click("Undo")
   }
-}
-
-test "a mouse drags once it has gone 4 pixels" {
-  tab = open_phone()
-  tab.point_at(css("#board"), 1200.0, -1500.0)
-  tab.pointer_down()
-  tab.point_at(css("#board"), 1300.0, -1500.0)
-  tab.pointer_up()
-  expect tab.value("From left end") == "880"
 }
 
 fn drawn_width(tab: BrowserTab) -> F64 { tab.bounding_box(css("#board")).width }
@@ -249,9 +313,9 @@ test "a finger whose drag was abandoned by Escape can still begin a pinch" {
 test "the mouse takes over from a finger, which then drops nothing" {
   tab = open_phone()
   slide(tab, land(tab, on_window), 20.0, 0.0)
-  tab.point_at(css("#board"), 4200.0, -1500.0)
+  point(tab, 4200.0, 1500.0)
   tab.pointer_down()
-  tab.point_at(css("#board"), 4500.0, -1500.0)
+  point(tab, 4500.0, 1500.0)
   tab.finger_up()
   expect tab.is_disabled("Undo")
   tab.pointer_up()

@@ -123,3 +123,11 @@ test "Undo keeps the last 200 edits" {
   expect tab.is_disabled("Undo")
   expect tab.value("From left end") == "790" and tab.value("Head height") == "2100"
 }
+
+test "Undo can't erase what another tab has done" {
+  (tab, other) = (open_tab("/"), open_tab("/"))
+  tab.press_in("Window W1", "right")
+  expect not tab.is_disabled("Undo")
+  other.press_in("Door D1", "right")
+  expect chain(tab) == "790 1510 1550 890 1260 6000 2700" and tab.is_disabled("Undo")
+}
