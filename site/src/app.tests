@@ -1,5 +1,5 @@
 import test_tabs { css, open_tab }
-import ./steps { chain, enter }
+import ./steps { chain, enter, figure }
 
 with test_tabs
 
@@ -90,7 +90,7 @@ test "the figures are those of the wall that's drawn" {
   tab = open_tab("/")
   expect tab.texts(css(".figures dd")) == ["590 of 600 allowed", "4 of 4", "2 of 2", "48"]
   enter(tab, "Stud spacing", "450")
-  expect tab.texts(css(".figures dd"))[0] == "443 of 450 allowed"
+  expect figure(tab, "Widest stud centres") == "443 of 450 allowed"
 }
 
 test "an opening is flagged as soon as it's wider than the table" {
@@ -103,7 +103,7 @@ test "an opening is flagged as soon as it's wider than the table" {
     css(".warnings"),
     "W1 is 2101 wide, which is more than your lintel table covers.",
   )
-  expect tab.texts(css(".figures dd"))[2] == "1 of 2"
+  expect figure(tab, "Lintels with a size") == "1 of 2"
 }
 
 test "what no longer fits is flagged, and comes back when there's room" {

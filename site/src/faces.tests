@@ -1,7 +1,8 @@
 // A wall whose two faces have different sheets.
 import test_tabs { BrowserTab, css, open_tab, role }
 import ./steps {
-  enter, enter_other_face, example_order, join_at, other_face, other_sheets, rows, to_buy,
+  enter, enter_other_face, example_order, figure, join_at, other_face, other_sheets, rows, sheet,
+  to_buy,
 }
 
 with test_tabs
@@ -34,7 +35,7 @@ test "the same joins on both faces leave the cutting list, the marks and the ord
   tab.click(other_face)
   expect tab.texts(css(".mark")) == marks and marks.size == 41
   tab.click("Cutting list")
-  expect rows(tab) == listed and tab.texts(css(".figures dd"))[3] == "48"
+  expect rows(tab) == listed and figure(tab, "Pieces to cut") == "48"
   tab.click("Timber order")
   expect to_buy(tab) == example_order and tab.has_text(css(".covers"), ": 71 pieces on 21 sticks.")
 }
@@ -44,7 +45,7 @@ test "a join of the other face that would be in a bay gets a stud, which is list
   stud = css(`#board .stud[x="5078"][width="45"]`)
   expect tab.count(stud) == 0
   enter_other_face(tab, "6000", "5100")
-  expect tab.count(stud) == 1 and tab.texts(css(".figures dd"))[3] == "50"
+  expect tab.count(stud) == 1 and figure(tab, "Pieces to cut") == "50"
   expect rows(tab).sum(row => row.cut_last('|').1?.to_int() else 0) == 50
   tab.click("Plate marks")
   expect tab.texts(css(".mark .figure")).count(it => it == "5078") == 2
@@ -101,8 +102,6 @@ fn expect_joins(tab: BrowserTab, within: Str, first: [Int], other: [Int], shared
   }
 }
 
-fn joins_on_timber(tab: BrowserTab) -> Text { tab.texts(css(".figures dd"))[1] }
-
 fn join_key(tab: BrowserTab, within: Str) -> Text {
   tab.texts(css("{within} .join-key span")).join(", ")
 }
@@ -115,19 +114,19 @@ test "each join is drawn as one face's or as shared, and is counted once" {
   expect join_key(tab, ".bench") == ""
   tab.click(other_face)
   expect_joins(tab, "#board", [], [], [1200, 2400, 3600, 4800])
-  expect joins_on_timber(tab) == "4 of 4" and join_key(tab, ".bench") == full_key
+  expect figure(tab, "Sheet joins on timber") == "4 of 4" and join_key(tab, ".bench") == full_key
   enter(tab, "Other sheet width", "6000")
   expect_joins(tab, "#board", [1200, 2400, 3600, 4800], [], [])
-  expect joins_on_timber(tab) == "4 of 4"
+  expect figure(tab, "Sheet joins on timber") == "4 of 4"
   enter(tab, "Other sheet width", "2400")
   enter(tab, "Other sheets start at", "4800")
   expect_joins(tab, "#board", [1200, 3600], [], [2400, 4800])
-  expect joins_on_timber(tab) == "4 of 4"
+  expect figure(tab, "Sheet joins on timber") == "4 of 4"
   enter(tab, "Other sheets start at", "3600")
   expect_joins(tab, "#board", [2400, 4800], [], [1200, 3600])
   enter(tab, "Other sheet width", "2900")
   expect_joins(tab, "#board", [1200, 2400, 4800], [700], [3600])
-  expect joins_on_timber(tab) == "5 of 5"
+  expect figure(tab, "Sheet joins on timber") == "5 of 5"
 }
 
 test "the switch hides both faces' joins and their key on the page, and they're still printed" {
@@ -135,9 +134,9 @@ test "the switch hides both faces' joins and their key on the page, and they're 
   enter_other_face(tab, "2900", "3600")
   tab.click(role(:switch, "Sheet joins"))
   expect_joins(tab, "#board", [], [], [])
-  expect join_key(tab, ".bench") == "" and joins_on_timber(tab) == "5 of 5"
+  expect join_key(tab, ".bench") == "" and figure(tab, "Sheet joins on timber") == "5 of 5"
   tab.click("Print site sheets")
-  (north, bathroom) = (".site-sheet:nth-of-type(1)", ".site-sheet:nth-of-type(3)")
+  (north, bathroom) = (sheet(tab, "North: cutting list"), sheet(tab, "Bathroom: cutting list"))
   expect_joins(tab, north, [1200, 2400, 4800], [700], [3600])
   expect_joins(tab, bathroom, [1200, 2400], [], [])
   expect join_key(tab, north) == full_key and join_key(tab, bathroom) == ""
@@ -179,9 +178,10 @@ test "each wall's lines are printed with its plate marks" {
   tab = open_tab("/")
   enter_other_face(tab, "2900", "3600")
   tab.click("Print site sheets")
-  expect join_lines(tab, within: ".site-sheet:nth-of-type(2)") == [
+  expect join_lines(tab, within: sheet(tab, "North: plate marks")) == [
     "First face's sheets join at 1200, 2400, 3600, 4800.",
     "Other face's sheets join at 700, 3600.",
   ]
-  expect join_lines(tab, within: ".site-sheet:nth-of-type(4)") == ["Sheets join at 1200, 2400."]
+  expect join_lines(tab, within: sheet(tab, "Bathroom: plate marks"))
+    == ["Sheets join at 1200, 2400."]
 }

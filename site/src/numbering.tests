@@ -7,11 +7,9 @@ import ./rules/job { Job }
 import ./rules/lintels { Lintel }
 import ./rules/sketches { Sketch }
 import ./rules/wall { Fixture, Wall }
-import ./steps { enter, is_within, open_job, point, rows }
+import ./steps { enter, is_within, numbers_in, open_job, point, rows, sheet }
 
 with test_tabs
-
-const sheet = ".site-sheet:nth-of-type(1)"
 
 // The browser rounds a line of text's box up to whole pixels, so half of one is let off.
 fn collide(a: BoundingBox, b: BoundingBox) -> Bool {
@@ -57,6 +55,13 @@ fn unreadable(tab: BrowserTab, drawing: Str, item_count: Int) -> List<Int> {
   List.filled_by(item_count, index => Int(index) + 1).filter(item => not read.has("{item}"))
 }
 
+// Puts the site sheets on paper, and gives the one that has this wall's drawing.
+fn print_sheet(tab: BrowserTab, wall: Str) -> Text {
+  tab.click("Print site sheets")
+  tab.set_printing(true)
+  sheet(tab, "{wall}: cutting list")
+}
+
 test "a long wall's lintel sizes are whole and its numbers can be read, on the page and on paper" {
   set_time_limit(2m)
   tab = open_tab("/")
@@ -65,12 +70,8 @@ test "a long wall's lintel sizes are whole and its numbers can be read, on the p
   tab.click("Select W1")
   enter(tab, "Opening width", "910")
   item_count = rows(tab).size
-  for drawing in ["#board", "{sheet} > svg"] {
-    if drawing != "#board" {
-      tab.click("Print site sheets")
-      tab.set_printing(true)
-    }
-
+  for is_printed in [false, true] {
+    drawing = if is_printed { "{print_sheet(tab, "North")} > svg" } else { "#board" }
     expect tab.texts(css("{drawing} .lintel-label")) == ["140 × 45 MGP10", "90 × 45 MGP10"]
     expect_sizes_whole(tab, drawing)
     expect unreadable(tab, drawing, item_count) == []
@@ -79,8 +80,7 @@ test "a long wall's lintel sizes are whole and its numbers can be read, on the p
 
 // The items that the note under a drawing says couldn't be shown.
 fn said_missing(tab: BrowserTab, within: Str) -> List<Int> {
-  note = tab.texts(css("{within} .unshown")).join("").replace(",", "").replace(".", "")
-  note.words().list().filter_map(word => word.to_int())
+  numbers_in(tab.texts(css("{within} .unshown")).join(""))
 }
 
 // On the page and on paper, each size is whole, and the numbers that can't be read are just those
@@ -94,11 +94,10 @@ fn expect_legible(wall: Wall, lintels: [Lintel]) -> List<Int> {
   expect_sizes_whole(tab, "#board")
   expect unreadable(tab, "#board", item_count) == missing
 
-  tab.click("Print site sheets")
-  tab.set_printing(true)
-  expect_sizes_whole(tab, "{sheet} > svg")
-  expect unreadable(tab, "{sheet} > svg", item_count) == missing
-  expect said_missing(tab, sheet) == missing
+  printed = print_sheet(tab, wall.name)
+  expect_sizes_whole(tab, "{printed} > svg")
+  expect unreadable(tab, "{printed} > svg", item_count) == missing
+  expect said_missing(tab, printed) == missing
   missing
 }
 

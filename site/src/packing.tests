@@ -1,15 +1,13 @@
 // Lintel packing and flat packers, as the builder sees them on the page.
-import test_tabs { BrowserTab, css, open_tab, role }
-import ./steps { enter, listed, rows }
+import test_tabs { css, open_tab, role }
+import ./steps { enter, figure, listed, rows }
 
 with test_tabs
-
-fn pieces_to_cut(tab: BrowserTab) -> Text { tab.texts(css(".figures dd"))[3] }
 
 test "each of the example's thin lintels has its packing listed and counted" {
   tab = open_tab("/")
   expect listed(tab, "Lintel packing") == ["190 × 45 MGP10|1690|1", "90 × 45 MGP10|980|1"]
-  expect pieces_to_cut(tab) == "48"
+  expect figure(tab, "Pieces to cut") == "48"
   expect tab.texts(css(".totals li")) == ["90 × 45 MGP10 72.3 m", "190 × 45 MGP10 3.4 m"]
   tab.click(role(:tab, "Bathroom"))
   expect listed(tab, "Lintel packing") == ["90 × 25 MGP10|860|1"]
@@ -24,7 +22,8 @@ test "a lintel that's at least as thick as its wall has no packing and no note" 
   tab.click("Lintel table")
   enter(tab, "Row 3 thickness", "{thickness}")
   tab.click("Cutting list")
-  expect listed(tab, "Lintel packing") == ["90 × 45 MGP10|980|1"] and pieces_to_cut(tab) == "47"
+  expect listed(tab, "Lintel packing") == ["90 × 45 MGP10|980|1"]
+    and figure(tab, "Pieces to cut") == "47"
   expect tab.texts(css(".packing")) == [
     "D1's lintel is 45 thinner than the wall. Set it flush with one face, and its packing flush with the other.",
   ]
@@ -67,7 +66,7 @@ test "a flat packer is drawn, numbered, listed and counted, but isn't in the met
   }
 
   expect rows(tab)[9] == "10|Flat packer|90 × 10 MGP10|2280|1"
-  expect listed(tab, "Jack stud") == [] and pieces_to_cut(tab) == "24"
+  expect listed(tab, "Jack stud") == [] and figure(tab, "Pieces to cut") == "24"
   expect tab.texts(css(".totals li"))
     == ["90 × 45 MGP10 38.5 m", "240 × 45 LVL 2.3 m", "240 × 45 MGP10 2.3 m"]
   expect tab.count(css(`.flat_packer[x="660"][y="-2350"][width="2280"][height="10"]`)) == 1

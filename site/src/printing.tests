@@ -1,5 +1,5 @@
 import test_tabs { css, open_tab, role }
-import ./steps { enter, left_out, rows, saw_plan, to_buy }
+import ./steps { enter, left_out, rows, saw_plan, sheet, to_buy }
 
 with test_tabs
 
@@ -18,9 +18,10 @@ test "the printout has each wall's list and marks, and nothing else of the page"
     "Timber order",
     "Saw plan",
   ]
-  expect rows(tab, selector: ".site-sheet:nth-of-type(1)") == on_screen
-  expect tab.count(css(".site-sheet:nth-of-type(1) .tag")) == 48
-  expect tab.count(css(".site-sheet:nth-of-type(2) .mark")) == 41
+  (list_sheet, marks_sheet) = (sheet(tab, "North: cutting list"), sheet(tab, "North: plate marks"))
+  expect rows(tab, selector: list_sheet) == on_screen
+  expect tab.count(css("{list_sheet} .tag")) == 48
+  expect tab.count(css("{marks_sheet} .mark")) == 41
   expect tab.texts(css(".stick small")).last() == "90 × 35 MGP10"
   expect not tab.is_visible("Close") and not tab.is_visible(css("#board"))
 }
@@ -56,7 +57,7 @@ test "a lintel that's thinner than its wall is to be packed out, on the page and
   ]
   expect tab.texts(css(".bench .packing")) == notes
   tab.click("Print site sheets")
-  expect tab.texts(css(".site-sheet:nth-of-type(1) .packing")) == notes
+  expect tab.texts(css("{sheet(tab, "North: cutting list")} .packing")) == notes
 }
 
 test "the order and the saw plan are printed as on the tab, and both say what's left out" {
@@ -64,13 +65,13 @@ test "the order and the saw plan are printed as on the tab, and both say what's 
   tab.click("Timber order")
   enter(tab, "Stock lengths", "5400, 2400, 5400")
   tab.click("Print site sheets")
-  (order_sheet, plan_sheet) = (".site-sheet:nth-of-type(6)", ".site-sheet:nth-of-type(7)")
+  (order_sheet, plan_sheet) = (sheet(tab, "Timber order"), sheet(tab, "Saw plan"))
   expect to_buy(tab, selector: order_sheet) == to_buy(tab) and to_buy(tab).size == 4
   expect saw_plan(tab, selector: plan_sheet) == saw_plan(tab) and saw_plan(tab).size > 4
   expect saw_plan(tab, selector: order_sheet) == []
-  for sheet in [order_sheet, plan_sheet] {
-    expect left_out(tab, selector: sheet) == left_out(tab) and left_out(tab).size == 2
-    expect tab.has_text(css("{sheet} .covers"), "covers North, Bathroom")
+  for place in [order_sheet, plan_sheet] {
+    expect left_out(tab, selector: place) == left_out(tab) and left_out(tab).size == 2
+    expect tab.has_text(css("{place} .covers"), "covers North, Bathroom")
   }
 }
 
@@ -101,9 +102,11 @@ test "larger text, a larger scale or wider margins cut no marks off the example'
   tab.resize(each(574, 642), 1000)
   expect not tab.overflows_horizontally(css(".site-sheet .rolls"))
 
-  figures = [(2, "top"), (2, "bottom"), (4, "top"), (4, "bottom")].map(
-    ((sheet, plate)) => tab.texts(css(".site-sheet:nth-of-type({sheet}) .plate-{plate} .figure"))
-  )
+  figures = ["North", "Bathroom"].flat_map(wall => {
+    marks_sheet = sheet(tab, "{wall}: plate marks")
+    ["top", "bottom"].map(plate => tab.texts(css("{marks_sheet} .plate-{plate} .figure")))
+  })
+
   expect figures.map(it => it.size) == [21, 20, 11, 10]
   for north in figures[..2] { expect north.has("2767") and north.has("5955") }
 

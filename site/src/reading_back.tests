@@ -11,7 +11,9 @@ import ./rules/sketches { Sketch }
 import ./rules/timber { Role, Timber }
 import ./rules/wall { Fixture, Position, Sheets, Sizes, Wall }
 import ./rules/warnings { warnings }
-import ./steps { is_within, join_at, left_out, open_job, saw_plan, to_buy }
+import ./steps {
+  figure, is_within, join_at, left_out, numbers_in, open_job, saw_plan, sheet, to_buy,
+}
 
 with test_tabs
 
@@ -106,10 +108,6 @@ fn expect_marked(tab: BrowserTab, within: Str, wall: Wall, frame: Frame) {
   expect listed == if wall.other_sheets is none { [first] } else { [first, other] }
 }
 
-fn numbers_in(line: Text) -> List<Int> {
-  line.replace(",", "").replace(".", "").words().list().filter_map(word => word.to_int())
-}
-
 // Each piece that's thinner than the wall has a note, which says how far short it is.
 fn expect_packing_notes(tab: BrowserTab, within: Str, wall: Wall, frame: Frame) {
   var shortfalls = List<Text>()
@@ -135,7 +133,7 @@ fn expect_first_wall_shown(job: Job) {
   expect_listed(tab, ".lists", frame.timbers)
   expect_packing_notes(tab, ".bench", wall, frame)
   joins = join_selectors(wall).size
-  expect tab.texts(css(".figures dd"))[1] == "{joins} of {joins}"
+  expect figure(tab, "Sheet joins on timber") == "{joins} of {joins}"
   expect tab.count(css(".handle")) == wall.fixtures.size
   expect tab.texts(css(".warnings p")) == warnings(wall, job.lintels).map(it => it.text())
   tab.click("Plate marks")
@@ -208,25 +206,29 @@ test "the printout has each of many walls just as it's framed, and then all of t
   job = awkward_job()
   tab = open_job(job)
   tab.click("Print site sheets")
+  expect tab.texts(css(".site-sheet h2"))
+    == job.walls.flat_map(it => ["{it.name}: cutting list", "{it.name}: plate marks"])
+      + ["All walls: cutting list", "Timber order", "Saw plan"]
+
   var every_timber = List<Timber>()
-  for index, wall in job.walls {
+  for wall in job.walls {
     frame = Frame(wall, job.lintels)
-    list_sheet = ".site-sheet:nth-of-type({2 * index + 1})"
-    marks_sheet = ".site-sheet:nth-of-type({2 * index + 2})"
+    list_sheet = sheet(tab, "{wall.name}: cutting list")
+    marks_sheet = sheet(tab, "{wall.name}: plate marks")
     expect_drawn(tab, list_sheet, wall, frame)
     expect_listed(tab, list_sheet, frame.timbers)
     expect_packing_notes(tab, list_sheet, wall, frame)
     expect tab.count(css("{list_sheet} .tag")) == frame.timbers.size
     expect_marked(tab, marks_sheet, wall, frame)
-    for sheet in [list_sheet, marks_sheet] {
-      expect tab.texts(css("{sheet} .warnings p"))
+    for place in [list_sheet, marks_sheet] {
+      expect tab.texts(css("{place} .warnings p"))
         == warnings(wall, job.lintels).map(it => it.text())
     }
 
     every_timber.extend(frame.timbers)
   }
 
-  expect_listed(tab, ".site-sheet:nth-of-type(11)", every_timber)
+  expect_listed(tab, sheet(tab, "All walls: cutting list"), every_timber)
   expect tab.count(css(".site-sheet .whole-job .alert")) == 7
 }
 
@@ -249,17 +251,17 @@ test "however little room the paper has, every mark is on it" {
   tab = open_job(job)
   tab.click("Print site sheets")
   tab.set_printing(true)
-  for index, wall in job.walls {
-    sheet = ".site-sheet:nth-of-type({2 * index + 2})"
-    expect_marked(tab, sheet, wall, Frame(wall, job.lintels))
+  for wall in job.walls {
+    marks_sheet = sheet(tab, "{wall.name}: plate marks")
+    expect_marked(tab, marks_sheet, wall, Frame(wall, job.lintels))
 
     // A font size, a scale and margins change only how much room is left across the paper.
     for width in 200..=1600 by 200 {
       tab.resize(width, 1000)
-      expect not tab.overflows_horizontally(css("{sheet} :has(.mark):not(svg, svg *)"))
-      for at, strip in tab.bounding_boxes(css("{sheet} svg:has(.mark)")) {
+      expect not tab.overflows_horizontally(css("{marks_sheet} :has(.mark):not(svg, svg *)"))
+      for at, strip in tab.bounding_boxes(css("{marks_sheet} svg:has(.mark)")) {
         expect 0.0 <= strip.x and strip.x + strip.width <= F64(width)
-        texts = tab.bounding_boxes(css("{sheet} svg:nth-of-type({at + 1}) .mark text"))
+        texts = tab.bounding_boxes(css("{marks_sheet} svg:nth-of-type({at + 1}) .mark text"))
         expect texts.filter(it => not is_within(it, strip)) == []
       }
     }
@@ -313,10 +315,9 @@ test "an awkward job's order has every piece once, on the tab and on paper" {
   tab.click("Timber order")
   expect_ordered(tab, job, ".lists", ".lists")
   tab.click("Print site sheets")
-  expect_ordered(tab, job, ".site-sheet:nth-of-type(12)", ".site-sheet:nth-of-type(13)")
-  for place in [".lists", ".site-sheet:nth-of-type(12)", ".site-sheet:nth-of-type(13)"] {
-    expect tab.count(css("{place} .alert")) == 6
-  }
+  (order_sheet, plan_sheet) = (sheet(tab, "Timber order"), sheet(tab, "Saw plan"))
+  expect_ordered(tab, job, order_sheet, plan_sheet)
+  for place in [".lists", order_sheet, plan_sheet] { expect tab.count(css("{place} .alert")) == 6 }
 }
 
 test "an order of many sizes is printed whole" {

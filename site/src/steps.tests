@@ -88,6 +88,24 @@ pub fn is_untouched(tab: BrowserTab) -> Bool {
   chain(tab) == "780 1510 1550 890 1270 6000 2700" and tab.is_disabled("Undo")
 }
 
+// The figure under the drawing that has this label.
+pub fn figure(tab: BrowserTab, label: Str) -> Text {
+  at = tab.texts(css(".figures dt")).find_where(it => it == label)
+    else panic("there's no such figure")
+  tab.texts(css(".figures dd"))[at]
+}
+
+// A selector for the site sheet that has this title. The printout has to be open.
+pub fn sheet(tab: BrowserTab, title: Str) -> Text {
+  titles = tab.texts(css(".site-sheet h2"))
+  at = titles.find_where(it => it == title) else panic("there's no such sheet")
+  ".site-sheet:nth-of-type({at + 1})"
+}
+
+pub fn numbers_in(line: Text) -> List<Int> {
+  line.replace(",", "").replace(".", "").words().list().filter_map(word => word.to_int())
+}
+
 // Each row of the cutting lists that `selector` finds, with a bar between its cells.
 pub fn rows(tab: BrowserTab, selector: Str = ".lists") -> List<Text> {
   cells = tab.texts(css("{selector} .cutting tbody tr > *"))
