@@ -1,6 +1,6 @@
 import test_tabs { css, open_tab }
 import ./rules/lintels { Lintel }
-import ./steps { add_lintel_row, chain, enter, listed, pick }
+import ./steps { add_lintel_row, chain, enter, is_untouched, listed, pick }
 
 with test_tabs
 
@@ -50,7 +50,7 @@ test "Backspace in the lintel table doesn't remove the window that was last sele
   tab.click("Window W1")
   tab.click("Lintel table")
   tab.press_in("Add row", "backspace")
-  expect chain(tab) == "780 1510 1550 890 1270 6000 2700"
+  expect is_untouched(tab)
 }
 
 test "a row that's half typed is still there after a look at another list" {

@@ -1,5 +1,5 @@
 import test_tabs { BrowserTab, css, open_tab }
-import ./steps { add_opening, enter, listed, rows }
+import ./steps { add_opening, enter, listed, pick, rows }
 
 with test_tabs
 
@@ -89,8 +89,7 @@ test "each plate has a mark for every upright that's nailed to it" {
 
 test "a packer is marked, and a mark where two strips meet is on just the second" {
   tab = open_tab("/")
-  tab.click("Job")
-  tab.click("Start a new job")
+  pick(tab, "Start a new job")
   enter(tab, "Length", "3200")
   tab.click("Add door")
   enter(tab, "Opening width", "2890")
@@ -116,7 +115,7 @@ test "the notes say where plates are joined, met and cut out" {
   ]
 }
 
-test "a bottom plate is joined at least 300 from a doorway, and the top plates as they were" {
+test "a bottom plate is joined at least 300 from a doorway, though a top plate may be nearer" {
   tab = open_tab("/")
   tab.click("Add wall")
   enter(tab, "Length", "9000")

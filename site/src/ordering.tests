@@ -1,6 +1,6 @@
-// The Timber order tab. The numbered cases are the owner's.
+// The Timber order tab.
 import test_tabs { BrowserTab, css, open_tab, role }
-import ./steps { enter, example_order, left_out, rows, saw_plan, to_buy }
+import ./steps { add_low_wall, enter, example_order, left_out, rows, saw_plan, to_buy }
 
 with test_tabs
 
@@ -14,7 +14,7 @@ fn tick(tab: BrowserTab, wall: Str) { tab.click(role(:checkbox, wall)) }
 
 fn covers(tab: BrowserTab) -> Text { tab.texts(css(".lists .covers")).join("|") }
 
-test "case 1: the example's order" {
+test "the example has its order and its saw plan" {
   tab = open_order()
   expect covers(tab) == "This order covers North, Bathroom: 71 pieces on 21 sticks."
   expect to_buy(tab) == example_order and left_out(tab) == []
@@ -31,7 +31,7 @@ test "case 1: the example's order" {
   ]
 }
 
-test "case 2: the order covers just the ticked walls" {
+test "the order covers just the ticked walls" {
   tab = open_order()
   tick(tab, "North")
   expect covers(tab) == "This order covers Bathroom: 23 pieces on 8 sticks."
@@ -79,7 +79,7 @@ test "a lintel with no size and its warning show only while their wall is ticked
 
 const lintels = "Stock lengths for 190 × 45 MGP10"
 
-test "case 3: plates that are longer than the stock are left out until they're shortened" {
+test "plates that are longer than the stock are left out until they're shortened" {
   tab = open_order()
   enter(tab, "Stock lengths", "5400, 2400 5400")
   expect tab.value("Stock lengths") == "2400, 5400"
@@ -99,7 +99,7 @@ test "case 3: plates that are longer than the stock are left out until they're s
   ]
 }
 
-test "case 4: a size's own length changes that size alone, until it's cleared" {
+test "a size's own length changes that size alone, until it's cleared" {
   tab = open_order()
   for (length, bought, sticks) in [
     ("3383", "1 of 3383|3.4 m", "1 of 3383, offcut 0"),
@@ -129,7 +129,7 @@ test "case 4: a size's own length changes that size alone, until it's cleared" {
   expect to_buy(tab) == example_order and tab.value(lintels) == ""
 }
 
-test "case 5: a size keeps its own lengths while no wall uses it" {
+test "a size keeps its own lengths while no wall uses it" {
   tab = open_order()
   enter(tab, lintels, "1800")
   tab.click("Select W1")
@@ -143,17 +143,9 @@ test "case 5: a size keeps its own lengths while no wall uses it" {
   expect to_buy(tab)[2] == "190 × 45 MGP10|2 of 1800|3.6 m"
 }
 
-test "case 6: a flat packer is ripped from a stud, unless it's as thick as one" {
+test "a flat packer is ripped from a stud, unless it's as thick as one" {
   tab = open_order()
-  tab.click("Add wall")
-  tab.click("Add window")
-  for (field, text) in [
-    ("Frame height", "2440"), ("Opening width", "2100"), ("From left end", "750"),
-    ("Head height", "2100"), ("Opening height", "1200"),
-  ] {
-    enter(tab, field, text)
-  }
-
+  add_low_wall(tab)
   tick(tab, "North")
   tick(tab, "Bathroom")
   expect covers(tab) == "This order covers Wall 1: 24 pieces on 10 sticks."
@@ -199,7 +191,7 @@ fn lengths_from_600(count: Int) -> Text {
   List.filled_by(count, index => "{600 + 300 * index}").join(", ")
 }
 
-test "case 7: a bad entry is refused whole, with its reason" {
+test "a bad entry is refused whole, with its reason" {
   tab = open_order()
   for (field, text, reason) in [
     ("Stock lengths", "2400, 599", "Enter 600 to 20000 mm."),

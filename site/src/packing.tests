@@ -1,6 +1,6 @@
 // Lintel packing and flat packers, as the builder sees them on the page.
 import test_tabs { css, open_tab, role }
-import ./steps { enter, figure, listed, rows }
+import ./steps { add_low_wall, enter, figure, listed, rows }
 
 with test_tabs
 
@@ -56,15 +56,7 @@ test "packing has its own number, which stays off the lintel however long the wa
 
 test "a flat packer is drawn, numbered, listed and counted, but isn't in the metres or the marks" {
   tab = open_tab("/")
-  tab.click("Add wall")
-  tab.click("Add window")
-  for (field, text) in [
-    ("Frame height", "2440"), ("Opening width", "2100"), ("From left end", "750"),
-    ("Head height", "2100"), ("Opening height", "1200"),
-  ] {
-    enter(tab, field, text)
-  }
-
+  add_low_wall(tab)
   expect rows(tab)[9] == "10|Flat packer|90 × 10 MGP10|2280|1"
   expect listed(tab, "Jack stud") == [] and figure(tab, "Pieces to cut") == "24"
   expect tab.texts(css(".totals li"))

@@ -51,6 +51,15 @@ pub fn add_opening(tab: BrowserTab, kind: Str, left: Int, width: Int) {
   enter(tab, "From left end", "{left}")
 }
 
+// Adds Wall 1, whose wide window leaves a gap of 10 over its lintel, and so has a flat packer.
+pub fn add_low_wall(tab: BrowserTab) {
+  tab.click("Add wall")
+  add_opening(tab, "window", left: 750, width: 2100)
+  enter(tab, "Frame height", "2440")
+  enter(tab, "Head height", "2100")
+  enter(tab, "Opening height", "1200")
+}
+
 // The Lintel table tab has to be open.
 pub fn add_lintel_row(tab: BrowserTab, row: Lintel) {
   tab.type("Span", "{row.span}")

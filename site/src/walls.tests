@@ -1,7 +1,7 @@
 import json
 import test_tabs { css, open_tab, role }
 import ./rules/job { Job, example_job }
-import ./steps { chain, enter, rows }
+import ./steps { chain, enter, pick, rows }
 
 with test_tabs
 
@@ -50,8 +50,7 @@ test "the list for all walls adds up their timbers" {
 
 test "the list for all walls has the last of many, and that wall's warnings" {
   tab = open_tab("/")
-  tab.click("Job")
-  tab.click("Start a new job")
+  pick(tab, "Start a new job")
   for _ in 0..11 { tab.click("Add wall") }
 
   enter(tab, "Length", "1500")

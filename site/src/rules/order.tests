@@ -5,7 +5,7 @@ import ./sketches { Sketch }
 import ./stock { SawCut, Stock, StockLength }
 import ./wall { Sizes, Wall }
 
-// A slow model of the plan, written from the ticket's words. It shares only the cutting lists.
+// A slow model of the plan, worded from README.md. It shares only the cutting lists.
 data Wanted { wall: Int, item: Int, length: Int, size: Section?, rip: Int? }
 data Bar { length: Int, pieces: List<Wanted>, offcut: Int }
 
